@@ -1,0 +1,106 @@
+// The cracks of a bowl, in the order that they opened, and how they meet.
+import ./point { Point }
+
+// A junction stays this many steps from the tip of its wall, so that its T has two arms.
+const shortest_arm = 2
+
+// What a crack can end on. A crack is known by its rank, which is how many opened before it.
+pub type Wall = rim | crack(rank: Int)
+
+// One of a wall's points.
+pub data Anchor { wall: Wall, step: Int }
+
+pub data Crack { path: List<Point>, start: Anchor, end: Anchor }
+
+pub fn Crack.ends_on(self, wall: Wall) -> Bool { @start.wall == wall or @end.wall == wall }
+
+pub fn Crack.spans_bowl(self) -> Bool { @start.wall == :rim and @end.wall == :rim }
+
+pub type Crackle {
+  pub readonly rim: List<Point>,
+  pub readonly cracks: List<Crack>,
+  junctions: Set<Anchor>,
+}
+  // Each tip of a crack is exactly on the rim, or on the side of an older crack.
+  claim every rank, crack in @cracks {
+    crack.path.size >= 2
+      and is_older(crack.start.wall, rank)
+      and is_older(crack.end.wall, rank)
+      and point_at(@rim, @cracks, crack.start) == crack.path[0]
+      and point_at(@rim, @cracks, crack.end) == crack.path[crack.path.size - 1]
+  }
+  // The puzzle has one answer: the first crack runs from rim to rim, and no other does.
+  claim every rank, crack in @cracks { crack.spans_bowl() == (rank == 0) }
+  // No two cracks end at the same point of a wall, or at neighboring points.
+  claim every later in 0..@cracks.size {
+    every earlier in 0..later {
+      is_clear_of(@cracks[earlier], @cracks[later].start)
+        and is_clear_of(@cracks[earlier], @cracks[later].end)
+    }
+  }
+  claim every crack in @cracks { @junctions.has(crack.start) and @junctions.has(crack.end) }
+
+pub spec fn is_older(wall: Wall, rank: Int) -> Bool {
+  if wall is :crack(other) { 0 <= other < rank } else { true }
+}
+
+spec fn is_clear_of(crack: Crack, anchor: Anchor) -> Bool {
+  are_apart(crack.start, anchor) and are_apart(crack.end, anchor)
+}
+
+spec fn are_apart(a: Anchor, b: Anchor) -> Bool {
+  a.wall != b.wall or a.step - b.step > 1 or b.step - a.step > 1
+}
+
+// Returns none if there's no such point, or if it's too near the wall's tip to make a T.
+pub fn point_at(rim: [Point], cracks: [Crack], anchor: Anchor) -> Point? {
+  match anchor.wall {
+    :rim => inner_point(rim, anchor.step)
+    :crack(rank) => inner_point((try cracks.get(rank)).path, anchor.step)
+  }
+}
+
+fn inner_point(path: [Point], step: Int) -> Point? {
+  claim if result is some(point) { 0 < step < path.size - 1 and point == path[step] }
+
+  if shortest_arm <= step < path.size - shortest_arm { path[step] } else { none }
+}
+
+pub fn Crackle.new(take rim: List<Point>) -> Crackle {
+  Crackle { rim, cracks: [], junctions: Set() }
+}
+
+// Whether a new crack could end here. Two Ts that were side by side would read as a crossing.
+pub fn Crackle.has_room_at(self, anchor: Anchor) -> Bool {
+  point_at(@rim, @cracks, anchor) is not none
+    and not @junctions.has(anchor)
+    and not @junctions.has(Anchor { ..anchor, step: anchor.step - 1 })
+    and not @junctions.has(Anchor { ..anchor, step: anchor.step + 1 })
+}
+
+// Only the first crack may return to the wall that it left. A second one from rim to rim would
+// meet it nowhere, so no junction could say which of the two was older.
+pub fn Crackle.can_join(self, start: Anchor, end: Anchor) -> Bool {
+  (@cracks.is_empty() or start.wall != end.wall) and @has_room_at(start) and @has_room_at(end)
+}
+
+// Adds the youngest crack, which runs from `start` through the points `between` to `end`.
+pub fn Crackle.add(edit self, start: Anchor, between: [Point], end: Anchor) {
+  require @can_join(start, end)
+
+  // The new crack takes the last place in the order, and every other keeps its own.
+  claim @cracks.size == old @cracks.size + 1 and @rim == old @rim
+  claim every rank, crack in old @cracks { @cracks[rank] == crack }
+  claim @cracks.last() is some(crack)
+    and crack.start == start
+    and crack.end == end
+    and crack.path[1..crack.path.size - 1] == between
+
+  var path = List<Point>()
+  path.push(point_at(@rim, @cracks, start) else panic("the start has room"))
+  path.extend(between)
+  path.push(point_at(@rim, @cracks, end) else panic("the end has room"))
+  @cracks.push(Crack { path, start, end })
+  @junctions.add(start)
+  @junctions.add(end)
+}

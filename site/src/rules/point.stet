@@ -1,0 +1,26 @@
+// Places on the bowl, as it's seen from above. The middle is the origin, and y points down.
+import vectors { Vec2, vec2 }
+
+const microns_per_millimeter = 1000.0
+
+// A place or a direction, in millimeters on the bowl or in pixels on the screen.
+pub type Vector = Vec2<F64>
+
+// A place in whole microns. Cracks are made of these, so that two of them can meet exactly.
+pub data Point { x: i32, y: i32 }
+
+pub fn Point.near(place: Vector) -> Point { Point { x: microns(place.x), y: microns(place.y) } }
+
+pub fn Point.place(self) -> Vector {
+  vec2(F64(@x) / microns_per_millimeter, F64(@y) / microns_per_millimeter)
+}
+
+fn microns(millimeters: F64) -> i32 {
+  i32((millimeters * microns_per_millimeter).round().to_int() else panic("a place is finite"))
+}
+
+// The vector of length 1 that points along an angle, in radians.
+pub fn direction(angle: F64) -> Vector { vec2(angle.cos(), angle.sin()) }
+
+expect Point.near(vec2(1.2346, -0.5)) == Point { x: 1235, y: -500 }
+expect Point { x: 1250, y: -500 }.place() == vec2(1.25, -0.5)
