@@ -1,0 +1,67 @@
+// A glaze that's cooling. It decides which cell cracks next, and its caller says only how.
+import ./cell { Cell, Corner, Cut, Tension, split, stress_of }
+import ./crackle { Anchor, Crackle }
+import ./point { Point }
+
+pub type Glaze { pub readonly crackle: Crackle, cells: Heap<Cell>, tension: Tension }
+  // Each crack makes two cells of one.
+  claim @cells.size == @crackle.cracks.size + 1
+  // A cell's stress is never out of date.
+  claim every piece in @cells.items() { piece.stress == stress_of(piece.outline, @tension) }
+  claim is_heap(@cells.items(), is_more_stressed)
+
+fn is_more_stressed(a: Cell, b: Cell) -> Bool { a.stress > b.stress }
+
+fn cell_within(take outline: List<Corner>, tension: Tension) -> Cell {
+  stress = stress_of(outline, tension)
+  Cell { outline, stress }
+}
+
+// A glaze that's still in one piece.
+pub fn Glaze.new(rim: [Point], tension: Tension) -> Glaze {
+  outline = List.filled_by(rim.size, step => Corner {
+    point: rim[step],
+    anchor: Anchor { wall: :rim, step },
+  })
+
+  var cells = Heap<Cell>()
+  cells.push(cell_within(outline, tension), is_more_stressed)
+  Glaze { crackle: Crackle(rim), cells, tension }
+}
+
+pub fn Glaze.most_stressed(self) -> read Cell {
+  claim @cells.items().has(result)
+  claim every other in @cells.items() {
+    stress_of(other.outline, @tension) <= stress_of(result.outline, @tension)
+  }
+
+  @cells.peek() else panic("a glaze has at least one cell")
+}
+
+// Whether the cut joins two corners of the most stressed cell, and makes a clear T at each.
+pub fn Glaze.allows(self, cut: Cut) -> Bool {
+  outline = @most_stressed().outline
+  cut.to < outline.size and @crackle.can_join(outline[cut.from].anchor, outline[cut.to].anchor)
+}
+
+// Opens the next crack.
+pub fn Glaze.open(edit self, cut: Cut) {
+  require @allows(cut)
+  spec rank = old @crackle.cracks.size
+  spec broken = old @most_stressed()
+
+  // It runs between two corners of the cell that was under the most stress.
+  claim @crackle.cracks.size == rank + 1
+  claim @crackle.cracks[rank].start == broken.outline[cut.from].anchor
+  claim @crackle.cracks[rank].end == broken.outline[cut.to].anchor
+
+  // No other cell changes, and nor does any older crack.
+  claim every other in old @cells.items() { other == broken or @cells.items().has(other) }
+  claim every older, crack in old @crackle.cracks { @crackle.cracks[older] == crack }
+
+  Cell { outline, .. } = @cells.pop(is_more_stressed) else panic("a glaze has at least one cell")
+  (one_side, other_side) = split(outline, cut, @crackle.cracks.size)
+  @crackle.add(outline[cut.from].anchor, cut.between, outline[cut.to].anchor)
+  @cells.push(cell_within(one_side, @tension), is_more_stressed)
+  @cells.push(cell_within(other_side, @tension), is_more_stressed)
+}
