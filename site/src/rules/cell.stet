@@ -23,11 +23,12 @@ pub data Cut { from: Int, between: List<Point>, to: Int } where 0 <= from < to
 // The area is in square millimeters.
 pub data Shape { area: F64, middle: Vector }
 
-pub fn shape_of(outline: [Corner]) -> Shape {
+pub fn places(outline: [Corner]) -> List<Vector> { outline.map(corner => corner.point.place()) }
+
+pub fn shape_of(outline: [Vector]) -> Shape {
   var twice_area = 0.0, moment = vec2(0.0, 0.0)
-  for i, corner in outline {
-    here = corner.point.place()
-    next = outline[(i + 1) % outline.size].point.place()
+  for i, here in outline {
+    next = outline[(i + 1) % outline.size]
     twice_area += here.cross(next)
     moment += (here + next) * here.cross(next)
   }
@@ -38,7 +39,7 @@ pub fn shape_of(outline: [Corner]) -> Shape {
 // Glaze shrinks more than the clay under it, so the more of it that's in one piece, the more stress
 // that piece holds.
 pub fn stress_of(outline: [Corner], tension: Tension) -> Int {
-  shape = shape_of(outline)
+  shape = shape_of(places(outline))
   pull = tension.unevenness.pow(tension.noise.sample(shape.middle.x, shape.middle.y))
   (shape.area * pull * stress_per_square_millimeter).round().to_int_clamped(low: 0)
 }

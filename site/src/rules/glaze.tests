@@ -1,6 +1,7 @@
 import vectors { vec2 }
 import extra/perlin { Noise }
-import ./cell { shape_of }
+import ./cell { places, shape_of }
+import ./point { Vector }
 import ./samples { at, square_rim }
 
 const even_tension = Tension { noise: Noise { grid_spacing: 30.0 }, unevenness: 1.0 }
@@ -12,18 +13,21 @@ fn cut_down(x: Int, tension: Tension) -> Glaze {
   glaze
 }
 
+// The middle of that cell.
+fn next_to_crack(glaze: Glaze) -> Vector { shape_of(places(glaze.most_stressed().outline)).middle }
+
 test "under even tension, the larger cell cracks next" {
   glaze = cut_down(6, even_tension)
   expect glaze.cells.unordered().map(piece => piece.stress).sorted() == [120_000, 280_000]
-  expect shape_of(glaze.most_stressed().outline).middle == vec2(13.0, 10.0)
-  expect shape_of(cut_down(16, even_tension).most_stressed().outline).middle == vec2(8.0, 10.0)
+  expect next_to_crack(glaze) == vec2(13.0, 10.0)
+  expect next_to_crack(cut_down(16, even_tension)) == vec2(8.0, 10.0)
 }
 
 test "of two equal cells, the one that's pulled harder cracks next" {
   noise = Noise { grid_spacing: 30.0, seed: u64(each(1..9)) }
   tension = Tension { noise, unevenness: 2.0 }
   x = if noise.sample(5.0, 10.0) > noise.sample(15.0, 10.0) { 5.0 } else { 15.0 }
-  expect shape_of(cut_down(10, tension).most_stressed().outline).middle == vec2(x, 10.0)
+  expect next_to_crack(cut_down(10, tension)) == vec2(x, 10.0)
 }
 
 test "a tie leaves one of the two to crack next" {

@@ -1,0 +1,92 @@
+// These check the geometry of whole bowls, by sums that the cooling doesn't use.
+import ./crackle { Anchor }
+
+data Segment { a: Point, b: Point }
+
+fn side(segment: Segment, point: Point) -> Int {
+  Segment { a, b } = segment
+  area = Int(b.x - a.x) * (point.y - a.y) - Int(b.y - a.y) * (point.x - a.x)
+  area.clamp(-1, 1)
+}
+
+fn cross(one: Segment, other: Segment) -> Bool {
+  side(one, other.a) * side(one, other.b) < 0 and side(other, one.a) * side(other, one.b) < 0
+}
+
+// Only segments that touch the same square of a grid are compared.
+fn has_crossing(paths: [List<Point>]) -> Bool {
+  var squares = Map<(i32, i32), List<Segment>>()
+  for path in paths {
+    for step in 1..path.size {
+      (a, b) = (path[step - 1], path[step])
+      for x in (min(a.x, b.x) >> 12)..=(max(a.x, b.x) >> 12) {
+        for y in (min(a.y, b.y) >> 12)..=(max(a.y, b.y) >> 12) {
+          edit near = squares.get_or_insert((x, y), [])
+          if near.any(other => cross(Segment { a, b }, other)) { return true }
+          near.push(Segment { a, b })
+        }
+      }
+    }
+  }
+
+  false
+}
+
+// How many degrees the stem of a T is from square.
+fn slant(crackle: Crackle, anchor: Anchor, stem: Point) -> F64 {
+  bar = if anchor.wall is :crack(rank) { crackle.cracks[rank].path[..] } else { crackle.rim[..] }
+  across = bar[anchor.step + 1].place() - bar[anchor.step - 1].place()
+  down = stem.place() - bar[anchor.step].place()
+  (across.dot(down) / across.length() / down.length()).asin().to_degrees().abs()
+}
+
+fn expect_readable(bowl: Bowl) {
+  crackle = bowl.crackle
+  expect not has_crossing(crackle.cracks.map(crack => crack.path))
+  for crack in crackle.cracks {
+    expect crack.path.all(point => point.place().length() < bowl.ware.radius + 0.001)
+    expect slant(crackle, crack.start, crack.path[1]) < 30.5
+    expect slant(crackle, crack.end, crack.path[crack.path.size - 2]) < 30.5
+  }
+}
+
+fn encloses(outline: [Vector], place: Vector) -> Bool {
+  var winding = 0.0
+  for i, corner in outline {
+    (a, b) = (corner - place, outline[(i + 1) % outline.size] - place)
+    winding += a.cross(b).atan2(a.dot(b))
+  }
+
+  winding.is_near(tau, 0.001)
+}
+
+test "the search for crossings tells an X from a T" {
+  bar: List<Point> = [Point { x: -5000, y: 0 }, Point { x: 5000, y: 0 }]
+  expect has_crossing([bar, [Point { x: 0, y: 900 }, Point { x: 0, y: -1 }]])
+  expect not has_crossing([bar, [Point { x: 0, y: 900 }, Point { x: 0, y: 0 }]])
+}
+
+test "cracks stay in the bowl, never cross, and meet in Ts" {
+  set_time_limit(120s)
+  expect_readable(cool(:celadon, each(1..=12)))
+}
+
+test "the larger bowls are as readable" {
+  set_time_limit(120s)
+  expect_readable(cool(each(Ware.ivory, Ware.sky), each(1, 99_999)))
+}
+
+test "each of the first cracks runs through the cell that was the most stressed" {
+  bowl = cool(:celadon, 7)
+  expect bowl.first_cells.size == 40
+  for rank, outline in bowl.first_cells {
+    path = bowl.crackle.cracks[rank].path
+    expect path[1..path.size - 1].all(point => encloses(outline, point.place()))
+  }
+}
+
+test "a number always gives the same bowl, and another gives another" {
+  first = cool(:celadon, 5).crackle.cracks
+  expect cool(:celadon, 5).crackle.cracks == first
+  expect cool(:celadon, 6).crackle.cracks[0] != first[0]
+}
