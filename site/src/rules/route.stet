@@ -1,0 +1,42 @@
+// The way back to the first crack, and where to start looking for it.
+import ./crackle { Crack, Crackle, Wall }
+import ./trail { Spot }
+
+// For each crack, the fewest junctions that lead from it to the first.
+pub fn junctions_to_first(crackle: Crackle) -> List<Int> {
+  spec cracks = crackle.cracks
+  claim result.size == cracks.size
+
+  // She can never be stranded: every crack but the first ends on one that's a junction nearer.
+  claim every rank, count in result { count >= 0 and (count == 0) == (rank == 0) }
+  claim every rank in 1..cracks.size { is_one_further(cracks[rank], result[rank], result) }
+
+  var counts = List<Int>()
+  for rank, crack in crackle.cracks {
+    counts.push(match (crack.start.wall, crack.end.wall) {
+      (:rim, :rim) => 0
+      (:crack(older), :rim) | (:rim, :crack(older)) => counts[older] + 1
+      (:crack(one), :crack(other)) => min(counts[one], counts[other]) + 1
+    })
+  }
+
+  counts
+}
+
+// Whether `count` is one more than the least count of the cracks that this one ends on.
+spec fn is_one_further(crack: Crack, count: Int, counts: [Int]) -> Bool {
+  (any older in 0..counts.size { crack.ends_on(:crack(older)) and counts[older] == count - 1 })
+    and every older in 0..counts.size {
+      if crack.ends_on(:crack(older)) { counts[older] >= count - 1 }
+    }
+}
+
+// The middle of one of the finest cracks: of the shortest tenth, the one with the longest way back.
+pub fn starting_spot(crackle: Crackle) -> Spot {
+  cracks = crackle.cracks
+  counts = junctions_to_first(crackle)
+  by_length = List.filled_by(cracks.size, rank => rank).sorted_by(rank => cracks[rank].path.size)
+  finest = by_length[..cracks.size.ceil_div(10)]
+  chosen = finest.max_by(rank => counts[rank]) else panic("a cooled bowl has cracks")
+  Spot { rank: chosen, step: cracks[chosen].path.size / 2 }
+}

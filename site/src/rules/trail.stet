@@ -1,0 +1,91 @@
+// The thread that the viewer draws behind her, from young cracks to older ones.
+import ./crackle { Crack, Crackle }
+import ./point { Point }
+
+// One of a crack's points.
+pub data Spot { rank: Int, step: Int }
+
+pub fn Spot.is_on(self, crackle: Crackle) -> Bool {
+  crackle.cracks.get(@rank) is some(crack) and 0 <= @step < crack.path.size
+}
+
+pub fn Spot.point(self, crackle: Crackle) -> Point { crackle.cracks[@rank].path[@step] }
+
+// The part of one crack that the thread covers, from one of its steps to a later one.
+pub data Leg { rank: Int, from: Int, to: Int }
+
+// What a junction says about another crack, compared with the one that she's on.
+pub type Reading = same | older(junction: Spot) | younger(junction: Spot) | apart
+
+pub type Trail {
+  pub readonly legs: List<Leg>,
+  pub readonly pin: Spot,
+  // The step at which she came onto the crack that she's on.
+  entry: Int,
+}
+  claim @legs.size > 0 and @legs[@legs.size - 1].rank == @pin.rank
+  // The thread only ever goes back in time, so it can't lead her in a circle.
+  claim every later in 0..@legs.size {
+    every earlier in 0..later { @legs[later].rank < @legs[earlier].rank }
+  }
+
+pub fn Trail.new(start: Spot) -> Trail {
+  Trail { legs: [leg_between(start.rank, start.step, start.step)], pin: start, entry: start.step }
+}
+
+fn leg_between(rank: Int, one: Int, other: Int) -> Leg {
+  Leg { rank, from: min(one, other), to: max(one, other) }
+}
+
+pub fn read_junction(crackle: Crackle, held: Int, spot: Spot) -> Reading {
+  require 0 <= held < crackle.cracks.size and spot.is_on(crackle)
+  claim (result is :older(_)) == crackle.cracks[held].ends_on(:crack(spot.rank))
+  claim (result is :younger(_)) == crackle.cracks[spot.rank].ends_on(:crack(held))
+
+  // A junction never lies about which crack came first.
+  claim match result {
+    :same => spot.rank == held
+    :older(_) => spot.rank < held
+    :younger(_) => spot.rank > held
+    :apart => spot.rank != held
+  }
+
+  if spot.rank == held { return :same }
+  if junction_of(crackle.cracks[held], spot.rank) is some(junction) { return :older(junction) }
+  if junction_of(crackle.cracks[spot.rank], held) is some(junction) { return :younger(junction) }
+  :apart
+}
+
+// Where a crack ends on the one of this rank, if it does.
+fn junction_of(stem: Crack, rank: Int) -> Spot? {
+  if stem.start.wall == :crack(rank) { return Spot { rank, step: stem.start.step } }
+  if stem.end.wall == :crack(rank) { return Spot { rank, step: stem.end.step } }
+  none
+}
+
+// Moves the pin to a spot, if that's on her own crack or on one that hers ends on.
+pub fn Trail.follow(edit self, crackle: Crackle, spot: Spot) -> Reading {
+  require @pin.is_on(crackle) and spot.is_on(crackle)
+  claim result == read_junction(crackle, old @pin.rank, spot)
+  claim if result is :same | :older(_) { @pin == spot } else { identical(self, old self) }
+
+  reading = read_junction(crackle, @pin.rank, spot)
+  last = @legs.size - 1
+  match reading {
+    :same => {
+      Leg { rank, from, to } = @legs[last]
+      @legs[last] = Leg { rank, from: min(from, spot.step), to: max(to, spot.step) }
+    }
+    :older(junction) => {
+      held = crackle.cracks[@pin.rank]
+      tip = if held.start.wall == :crack(spot.rank) { 0 } else { held.path.size - 1 }
+      @legs[last] = leg_between(@pin.rank, @entry, tip)
+      @legs.push(leg_between(spot.rank, junction.step, spot.step))
+      @entry = junction.step
+    }
+    :younger(_) | :apart => return reading
+  }
+
+  @pin = spot
+  reading
+}

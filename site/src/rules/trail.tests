@@ -1,0 +1,29 @@
+import ./samples { square_dish }
+
+fn spot_at(rank: Int, step: Int) -> Spot { Spot { rank, step } }
+
+test "the thread runs through each junction to the older crack" {
+  dish = square_dish()
+  var trail = Trail(spot_at(3, 2))
+  expect trail.follow(dish, spot_at(2, 8)) == :older(spot_at(2, 5))
+  expect trail.follow(dish, spot_at(1, 3)) == :older(spot_at(1, 5))
+  expect trail.follow(dish, spot_at(0, 4)) == :older(spot_at(0, 10))
+  expect trail.legs.map(leg => (leg.rank, leg.from, leg.to))
+    == [(3, 2, 5), (2, 0, 5), (1, 5, 10), (0, 4, 10)]
+}
+
+test "along one crack, the thread covers all that she has visited" {
+  var trail = Trail(spot_at(0, 10))
+  for step in [15, 3, 7] {
+    expect trail.follow(square_dish(), spot_at(0, step)) == :same
+  }
+
+  expect trail.legs == [Leg { rank: 0, from: 3, to: 15 }] and trail.pin == spot_at(0, 7)
+}
+
+test "a younger crack, or one that hers doesn't meet, leaves her where she was" {
+  var trail = Trail(spot_at(2, 2))
+  expect trail.follow(square_dish(), spot_at(3, 1)) == :younger(spot_at(2, 5))
+  expect trail.follow(square_dish(), spot_at(0, 1)) == :apart
+  expect trail == Trail(spot_at(2, 2))
+}
