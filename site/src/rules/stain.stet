@@ -14,18 +14,15 @@ pub table Ink | color: Str | width: F64 {
   iron        | "#393029"  | 0.145
 }
 
-pub type Stain { patches: Noise }
+pub data Stain { seed: u64 }
 
 // One step of a crack, as it's drawn.
 pub data Mark { from: Point, to: Point, ink: Ink }
 
-pub fn Stain.new(seed: u64) -> Stain {
-  Stain { patches: Noise { grid_spacing: 110.0, seed, octaves: 4, gain: 0.75 } }
-}
-
 fn Stain.ink_at(self, point: Point) -> Ink {
+  patches = Noise { grid_spacing: 110.0, seed: @seed, octaves: 4, gain: 0.75 }
   place = point.place()
-  depth = 0.5 + 0.85 * @patches.sample(place.x, place.y)
+  depth = 0.5 + 0.85 * patches.sample(place.x, place.y)
   Ink.all[(depth * F64(Ink.all.size)).to_int_clamped(0, Ink.all.size - 1)]
 }
 

@@ -16,7 +16,7 @@ test "over many bowls, the oldest cracks are no heavier or lighter than the youn
   var difference = 0.0
   for number in 1..=12 {
     cracks = cool(:celadon, number).crackle.cracks
-    stain = Stain(u64(number))
+    stain = Stain { seed: u64(number) }
     difference += (mean_width(stain, cracks[..7]) - mean_width(stain, cracks[2000..])) / 12.0
   }
 
