@@ -1,0 +1,30 @@
+// Which part of the bowl is under the magnifier, and where that is on the screen.
+import vectors { vec2 }
+import ./point { Vector }
+
+// The magnifier never shows fewer millimeters than this.
+pub const narrowest_span = 18.0
+
+// The canvas, in CSS pixels.
+pub data Frame { width: F64, height: F64 }
+
+pub fn Frame.middle(self) -> Vector { vec2(@width, @height) / 2.0 }
+
+// The room for the lens, less a margin for its ring.
+pub fn Frame.lens_radius(self) -> F64 { 0.47 * min(@width, @height) }
+
+// `span` is how many millimeters lie across the lens, so a camera suits a frame of any size.
+pub data Camera { center: Vector, span: F64 }
+
+// Shows all of a bowl that has this radius.
+pub fn Camera.whole(radius: F64) -> Camera { Camera { center: vec2(0.0, 0.0), span: 2.2 * radius } }
+
+pub fn Camera.pixels_per_millimeter(self, frame: Frame) -> F64 { 2.0 * frame.lens_radius() / @span }
+
+pub fn Camera.to_screen(self, frame: Frame, place: Vector) -> Vector {
+  frame.middle() + (place - @center) * @pixels_per_millimeter(frame)
+}
+
+pub fn Camera.to_bowl(self, frame: Frame, pixel: Vector) -> Vector {
+  @center + (pixel - frame.middle()) / @pixels_per_millimeter(frame)
+}
