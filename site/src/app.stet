@@ -1,34 +1,19 @@
-import browser
-import ./paint/tiles { Shot, Tiles }
-import ./rules/bowl { cool }
-import ./rules/camera { Camera, Frame }
+// The First Crack: read the junctions in a bowl's glaze, to find the crack that opened first.
+import ./state/game
+import ./state/kiln
+import ./views/stage { Stage }
+import ./views/welcome { Lesson, Welcome }
 
-fn show_bowl(canvas: HTMLCanvasElement) {
-  pen = canvas.get_context("2d") else return
-  cooled = cool(:celadon, 1)
-  frame = Frame { width: 800.0, height: 800.0 }
-  shot = Shot {
-    camera: Camera.whole(cooled.ware.radius),
-    frame,
-    crack_count: cooled.crackle.cracks.size,
-    density: 1.0,
-  }
-
-  var painted = Tiles()
-  while painted.is_behind() {
-    _ = await Window.next_frame()
-    painted.begin_frame()
-    pen.clear_rect(0, 0, frame.width, frame.height)
-    painted.draw(pen, cooled, shot)
-  }
-}
+task fire_first_bowl { kiln.fire(:celadon, 1) }
 
 view Page() {
-  <canvas
-    width="800"
-    height="800"
-    role="img"
-    aria-label="The bowl"
-    on.mount={await show_bowl(element)}
-  ></canvas>
+  <main class="dark">
+    <div class="panel">
+      <header>
+        <h1>"The First Crack"</h1>
+      </header>
+      if game.search is none { <Welcome/> } else { <Lesson/> }
+    </div>
+    <Stage/>
+  </main>
 }

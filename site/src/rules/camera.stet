@@ -28,3 +28,33 @@ pub fn Camera.to_screen(self, frame: Frame, place: Vector) -> Vector {
 pub fn Camera.to_bowl(self, frame: Frame, pixel: Vector) -> Vector {
   @center + (pixel - frame.middle()) / @pixels_per_millimeter(frame)
 }
+
+// What was under the pixel `from` comes under `to`, and grows about it by `zoom`.
+pub fn Camera.moved(
+  self,
+  frame: Frame,
+  from: Vector,
+  to: Vector,
+  zoom: F64,
+  radius: F64,
+) -> Camera {
+  zoomed = Camera { ..self, span: @span / zoom }.kept_on(radius)
+  center = zoomed.center + @to_bowl(frame, from) - zoomed.to_bowl(frame, to)
+  Camera { ..zoomed, center }.kept_on(radius)
+}
+
+// The nearest camera that's over the bowl. As it pulls back, it's drawn to the middle.
+pub fn Camera.kept_on(self, radius: F64) -> Camera {
+  widest = Camera.whole(radius).span
+  span = @span.clamp(narrowest_span, widest)
+  reach = min(radius, widest - span)
+  center = if @center.length() > reach { @center.normalize_or_zero() * reach } else { @center }
+  Camera { center, span }
+}
+
+// This share of the way to `goal`. It zooms by equal ratios, and travels most while it's far out.
+pub fn Camera.toward(self, goal: Camera, share: F64) -> Camera {
+  span = @span * (goal.span / @span).pow(share)
+  travel = if goal.span.is_near(@span, 0.01) { share } else { (span - @span) / (goal.span - @span) }
+  Camera { center: @center.mix(goal.center, travel), span }
+}

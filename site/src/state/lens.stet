@@ -1,0 +1,76 @@
+// Where the magnifier is, and how it moves.
+import vectors { vec2 }
+import extra/gestures { Motion }
+import ../rules/camera { Camera, Frame, narrowest_span }
+import ../rules/point { Vector }
+
+// In millimeters. It's near enough to read the junctions among the finest cells.
+const reading_span = 56.0
+
+var bowl_radius = 300.0
+pub var frame = Frame { width: 800.0, height: 800.0 }
+pub var sight = Camera.whole(300.0)
+
+// From 0, where the magnifier is put away, to 1, where it's over the bowl.
+pub var presence = 0.0
+
+pub live can_zoom_in = @sight.span > narrowest_span
+pub live can_zoom_out = @sight.span < Camera.whole(@bowl_radius).span
+pub live magnification = Camera.whole(@bowl_radius).span / @sight.span
+
+pub fn resize(width: F64, height: F64) {
+  @frame = Frame { width: max(1.0, width), height: max(1.0, height) }
+}
+
+// Shows all of a new bowl at once.
+pub fn reset(radius: F64) {
+  glide.stop()
+  fade_to.stop()
+  @bowl_radius = radius
+  @sight = Camera.whole(radius)
+  @presence = 0.0
+}
+
+pub fn follow(motion: Motion) {
+  glide.stop()
+  to = vec2(motion.x, motion.y)
+  @sight = @sight.moved(@frame, to - vec2(motion.dx, motion.dy), to, motion.scale, @bowl_radius)
+}
+
+// A factor of 0 goes all the way out.
+pub fn zoom_by(factor: F64) {
+  glide(Camera { ..@sight, span: @sight.span / factor }, 300ms)
+}
+
+pub fn drop_onto(place: Vector) {
+  fade_to(1.0)
+  glide(Camera { center: place, span: reading_span }, 2400ms)
+}
+
+action glide(goal: Camera, time: Duration) {
+  restart if running
+
+  (from, to) = (@sight, goal.kept_on(@bowl_radius))
+  await ease(time, share => @sight = from.toward(to, share))
+  @sight = to
+}
+
+action fade_to(goal: F64) {
+  restart if running
+
+  from = @presence
+  await ease(1400ms, share => @presence = from + (goal - from) * share)
+  @presence = goal
+}
+
+// Calls `show` in each frame, with a share that starts gently from 0 and slows as it nears 1.
+fn ease(time: Duration, show: fn(F64)) {
+  if Window.matches_media("(prefers-reduced-motion: reduce)") { return }
+  start = await Window.next_frame()
+  loop {
+    now = await Window.next_frame()
+    share = (now - start) / F64(time.ms())
+    if share >= 1.0 { return }
+    show(share * share * (3.0 - 2.0 * share))
+  }
+}
