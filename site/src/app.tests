@@ -25,10 +25,10 @@ test "the page opens on a round, green bowl" {
 
 test "the magnifier drops in close, and zooms by its buttons and keys" {
   tab = start_search()
-  expect magnification(tab) == "×11.8"
+  expect magnification(tab) == "×8.8"
   tab.click("Zoom out")
   wait(1s)
-  expect magnification(tab) == "×5.9"
+  expect magnification(tab) == "×4.4"
   tab.press_in(glass(), "0")
   expect magnification(tab) == "×1.0" and tab.is_disabled("Zoom out")
 }

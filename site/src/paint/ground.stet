@@ -4,7 +4,7 @@ import math { tau }
 import random
 import vectors { vec2 }
 import ../rules/bowl { Ware }
-import ../rules/point { Vector, direction }
+import ../rules/point { Vector }
 import ./drawing { Patch, Pen, fill_glow, stroke, trace_circle }
 
 const middle = vec2(0.0, 0.0)
@@ -104,7 +104,7 @@ fn paint_bubbles(pen: Pen, patch: Patch) {
       for bubble in bubbles {
         place = (vec2(F64(column), F64(row)) + bubble.place) * bubble_repeat
         if not near.has(place) { continue }
-        radius = 0.035 + 0.13 * bubble.size.powi(5)
+        radius = 0.05 + 0.17 * bubble.size.powi(5)
         pen.move_to(place.x + radius, place.y)
         pen.arc(place.x, place.y, radius, 0, tau)
       }

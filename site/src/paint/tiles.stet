@@ -8,7 +8,7 @@ import ../rules/point { Vector }
 import ../rules/stain { Stain }
 import ./ground
 import ./lines
-import ./drawing { Patch, Pen }
+import ./drawing { Patch, Pen, trace_circle }
 
 const tile_pixels = 384.0
 const new_tiles_per_frame = 2
@@ -89,6 +89,9 @@ fn Tile.catch_up(edit self, bowl: Bowl, square: Square, crack_count: Int) {
     ground.paint(@pen, bowl.ware, patch, pixel)
   }
 
+  @pen.save()
+  trace_circle(@pen, vec2(0.0, 0.0), bowl.ware.radius)
+  @pen.clip()
   lines.paint(
     @pen,
     bowl.crackle.cracks[shown..crack_count],
@@ -96,6 +99,7 @@ fn Tile.catch_up(edit self, bowl: Bowl, square: Square, crack_count: Int) {
     patch,
     pixel,
   )
+  @pen.restore()
   @crack_count = crack_count
 }
 

@@ -32,11 +32,14 @@ spec fn is_one_further(crack: Crack, count: Int, counts: [Int]) -> Bool {
 }
 
 // The middle of one of the finest cracks: of the shortest tenth, the one with the longest way back.
+// It's well inside the rim, so that the magnifier is full of glaze.
 pub fn starting_spot(crackle: Crackle) -> Spot {
   cracks = crackle.cracks
   counts = junctions_to_first(crackle)
   by_length = List.filled_by(cracks.size, rank => rank).sorted_by(rank => cracks[rank].path.size)
   finest = by_length[..cracks.size.ceil_div(10)]
-  chosen = finest.max_by(rank => counts[rank]) else panic("a cooled bowl has cracks")
+  inland = 0.8 * crackle.rim[0].place().length()
+  chosen = finest.max_by(rank => (cracks[rank].path[0].place().length() < inland, counts[rank]))
+    else panic("a cooled bowl has cracks")
   Spot { rank: chosen, step: cracks[chosen].path.size / 2 }
 }

@@ -11,5 +11,6 @@ test "she starts on a crack of under a centimeter, several junctions from the fi
   crackle = cool(:celadon, each(1..=4)).crackle
   start = starting_spot(crackle)
   expect crackle.cracks[start.rank].path.size <= 10
+  expect start.point(crackle).place().length() < 250.0
   expect junctions_to_first(crackle)[start.rank] >= 5
 }

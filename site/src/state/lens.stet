@@ -5,7 +5,7 @@ import ../rules/camera { Camera, Frame, narrowest_span }
 import ../rules/point { Vector }
 
 // In millimeters. It's near enough to read the junctions among the finest cells.
-const reading_span = 56.0
+const reading_span = 75.0
 
 var bowl_radius = 300.0
 pub var frame = Frame { width: 800.0, height: 800.0 }
