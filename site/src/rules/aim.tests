@@ -1,0 +1,13 @@
+import vectors { vec2 }
+import ./samples { square_dish }
+
+test "a tap finds the nearest crack, or none in the middle of a cell" {
+  expect spot_near(square_dish(), 3, vec2(4.2, 10.8), 1.0) == Spot { rank: 0, step: 4 }
+  expect spot_near(square_dish(), 3, vec2(4.6, 10.0), 0.1) == Spot { rank: 0, step: 5 }
+  expect spot_near(square_dish(), 3, vec2(4.2, 11.1), 1.0) is none
+}
+
+test "a doubtful tap isn't taken for a younger crack, but a clear one is" {
+  expect spot_near(square_dish(), 2, vec2(15.0, 4.7), 2.0) == Spot { rank: 2, step: 5 }
+  expect spot_near(square_dish(), 2, vec2(15.0, 4.2), 2.0) == Spot { rank: 3, step: 4 }
+}

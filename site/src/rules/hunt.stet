@@ -1,0 +1,65 @@
+// One search for the first crack: the thread so far, the score, and what happened last.
+import ./crackle { Crackle }
+import ./trail { Spot, Trail }
+
+// Within this many steps of a crack's tip, she has followed it to its end.
+const near_tip = 4
+
+pub type Event =
+  | dropped
+  | went_along
+  | reached_rim
+  | went_older(junction: Spot)
+  | chose_younger(spot: Spot, junction: Spot)
+  | chose_apart(spot: Spot)
+  | leapt
+  | took_hint
+
+pub type Hunt {
+  pub readonly trail: Trail,
+  pub readonly latest: Event = :dropped,
+  // These hold ranks, so that a crack counts once however often it's clicked or asked about.
+  pub readonly misread: Set<Int> = Set(),
+  pub readonly hinted: Set<Int> = Set(),
+}
+
+pub fn Hunt.new(start: Spot) -> Hunt { Hunt { trail: Trail(start) } }
+
+pub fn Hunt.junction_count(self) -> Int { @trail.legs.size - 1 }
+
+pub fn Hunt.choose(edit self, crackle: Crackle, spot: Spot) {
+  require @trail.pin.is_on(crackle) and spot.is_on(crackle)
+
+  // She's never marked wrong for a crack that isn't younger than her own.
+  claim if spot.rank <= old @trail.pin.rank { identical(@misread, old @misread) }
+
+  // The second half of a double click shouldn't take away the news of the first.
+  if spot == @trail.pin and @latest is :went_older(_) { return }
+  @latest = match @trail.follow(crackle, spot) {
+    :same => if is_at_rim(crackle, spot) { :reached_rim } else { :went_along }
+    :older(junction) => :went_older(junction)
+    :younger(junction) => {
+      @misread.add(spot.rank)
+      :chose_younger(spot, junction)
+    }
+    :apart => :chose_apart(spot)
+  }
+}
+
+fn is_at_rim(crackle: Crackle, spot: Spot) -> Bool {
+  crack = crackle.cracks[spot.rank]
+  (crack.start.wall == :rim and spot.step < near_tip)
+    or (crack.end.wall == :rim and spot.step >= crack.path.size - near_tip)
+}
+
+// Gives up the thread, and starts another on the unconnected crack that she has just chosen.
+pub fn Hunt.leap(edit self) {
+  :chose_apart(spot) = @latest else return
+  @trail = Trail(spot)
+  @latest = :leapt
+}
+
+pub fn Hunt.take_hint(edit self) {
+  @hinted.add(@trail.pin.rank)
+  @latest = :took_hint
+}

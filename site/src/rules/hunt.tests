@@ -1,0 +1,36 @@
+import ./samples { square_dish }
+
+test "a crack that's misread twice, or asked about twice, counts once" {
+  var hunt = Hunt(Spot { rank: 2, step: 2 })
+  for step in 1..=2 {
+    hunt.choose(square_dish(), Spot { rank: 3, step })
+    hunt.take_hint()
+  }
+
+  expect (hunt.misread.size, hunt.hinted.size, hunt.junction_count()) == (1, 1, 0)
+}
+
+test "a double click on an older crack is one step" {
+  var hunt = Hunt(Spot { rank: 2, step: 2 })
+  for _ in 0..2 { hunt.choose(square_dish(), Spot { rank: 1, step: 7 }) }
+  expect hunt.latest == :went_older(Spot { rank: 1, step: 5 }) and hunt.junction_count() == 1
+}
+
+test "she's told of the rim only at a tip that's on it" {
+  (rank, at_rim, at_crack) = each((1, 1, 9), (2, 9, 1))
+  var hunt = Hunt(Spot { rank, step: 5 })
+  hunt.choose(square_dish(), Spot { rank, step: at_rim })
+  expect hunt.latest == :reached_rim
+  hunt.choose(square_dish(), Spot { rank, step: at_crack })
+  expect hunt.latest == :went_along
+}
+
+test "a leap starts a new thread, but only on a crack that's apart" {
+  var hunt = Hunt(Spot { rank: 3, step: 2 })
+  hunt.choose(square_dish(), Spot { rank: 2, step: 3 })
+  hunt.leap()
+  expect hunt.junction_count() == 1
+  hunt.choose(square_dish(), Spot { rank: 0, step: 3 })
+  hunt.leap()
+  expect hunt.trail == Trail(Spot { rank: 0, step: 3 }) and hunt.misread.is_empty()
+}
