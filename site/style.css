@@ -38,7 +38,7 @@ main {
 .panel button.primary { min-height: 2.75rem; }
 
 h1 { font-size: 2rem; font-weight: 400; white-space: nowrap; }
-h2 { font-size: 1.3rem; font-weight: 400; }
+h2 { font: 1.4rem / 1.25 var(--font-heading); }
 
 .panel .welcome { justify-content: safe center; gap: 1.75rem; }
 .lede { font: 1.3rem / 1.45 var(--font-heading); }
@@ -49,6 +49,21 @@ h2 { font-size: 1.3rem; font-weight: 400; }
 .lesson path { fill: none; stroke: #4b382b; stroke-width: 2; }
 .lesson text { fill: #23352d; font: italic 15px var(--font-heading); }
 .lesson figcaption { color: var(--faded); font-size: 0.875rem; }
+
+/* It's tall enough for any of its messages, so that the buttons under it stay still. */
+.note { min-height: 7.25rem; padding: 0.25rem 0 0.25rem 1rem; border-left: 3px solid var(--gold); }
+.note.wrong { border-color: #e5604b; }
+.note h2 + p { margin-top: 0.4rem; color: var(--faded); font-size: 0.95rem; }
+
+.score { display: flex; padding: 0.75rem 0; border-block: 1px solid var(--line); text-align: center; }
+.score div { flex: 1; }
+.score dt { color: var(--faded); font-size: 0.7rem; letter-spacing: 0.08em; text-transform: uppercase; }
+.score dd { margin: 0; font: 1.6rem var(--font-heading); }
+
+.pair { display: flex; gap: 0.5rem; }
+.pair button { flex-grow: 1; }
+.reminders { display: grid; gap: 1rem; margin-block: auto; }
+.aside { color: var(--faded); font-size: 0.8rem; }
 
 /* The stage */
 
@@ -70,6 +85,15 @@ h2 { font-size: 1.3rem; font-weight: 400; }
   cursor: grab;
   animation: cool 1.6s ease-out;
 }
+
+#glass.aiming { cursor: pointer; }
+
+.plan { position: absolute; top: 0.75rem; right: 0.75rem; width: 15cqmin; overflow: visible; pointer-events: none; }
+.plan * { fill: none; stroke-width: 1.5; vector-effect: non-scaling-stroke; }
+.plan .plan-bowl { fill: #15120fc0; stroke: #86603c; }
+.plan .plan-lens { fill: #ffffff18; stroke: var(--cream); stroke-width: 1; }
+.plan .plan-pin { fill: #e5604b; }
+.plan polyline { stroke: var(--gold); }
 
 .ember {
   display: grid;

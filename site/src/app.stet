@@ -2,7 +2,8 @@
 import ./state/game
 import ./state/kiln
 import ./views/stage { Stage }
-import ./views/welcome { Lesson, Welcome }
+import ./views/welcome { Welcome }
+import ./views/guide { Guide }
 
 task fire_first_bowl { kiln.fire(:celadon, 1) }
 
@@ -12,7 +13,7 @@ view Page() {
       <header>
         <h1>"The First Crack"</h1>
       </header>
-      if game.search is none { <Welcome/> } else { <Lesson/> }
+      if game.search is some(search) { <Guide search={search}/> } else { <Welcome/> }
     </div>
     <Stage/>
   </main>

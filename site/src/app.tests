@@ -1,34 +1,95 @@
-import test_tabs { BrowserTab, css, open_tab, wait }
+import test_tabs { css, wait }
+import vectors { vec2 }
+import ./playing {
+  blue, click_spot, color_of, drag, first_bowl, glass, gold, lens_center, next_older, open_bowl,
+  pixel_of, red, start_search, text_of,
+}
+import ./rules/route { starting_spot }
+import ./rules/trail { Spot }
 
 with test_tabs
 
-fn glass() -> Text { css("#glass") }
-
-fn start_search() -> BrowserTab {
-  tab = open_tab("/")
-  tab.set_frame_rate(5)
-  wait(1s)
-  tab.click("Take the magnifier")
-  wait(3s)
-  tab
-}
-
-fn magnification(tab: BrowserTab) -> Text { tab.texts(css(".magnification")).join("") }
-
 test "the page opens on a round, green bowl" {
-  tab = open_tab("/")
-  wait(1s)
-  middle = tab.color_at(glass(), 456.0, 400.0)
+  set_time_limit(120s)
+  tab = open_bowl()
+  middle = tab.color_at(glass(), 266.0, 320.0)
   expect middle.g > middle.r and middle.a == 255
   expect tab.color_at(glass(), 40.0, 40.0).a == 0
 }
 
-test "the magnifier drops in close, and zooms by its buttons and keys" {
+test "the magnifier drops in close, and zooms by its buttons, the wheel and keys" {
+  set_time_limit(120s)
   tab = start_search()
-  expect magnification(tab) == "×8.8"
+  expect text_of(tab, ".magnification") == "×8.8"
   tab.click("Zoom out")
   wait(1s)
-  expect magnification(tab) == "×4.4"
+  expect text_of(tab, ".magnification") == "×4.4"
   tab.press_in(glass(), "0")
-  expect magnification(tab) == "×1.0" and tab.is_disabled("Zoom out")
+  expect text_of(tab, ".magnification") == "×1.0" and tab.is_disabled("Zoom out")
+  tab.scroll_by(glass(), 0.0, -200.0)
+  expect tab.is_enabled("Zoom out")
+}
+
+test "gold follows her to an older crack, and going back is a misreading" {
+  set_time_limit(120s)
+  (tab, crackle) = (start_search(), first_bowl())
+  start = starting_spot(crackle)
+  older = next_older(crackle, start.rank)
+  expect color_of(tab, crackle, start) == red
+
+  click_spot(tab, crackle, older)
+  wait(1s)
+  expect text_of(tab, ".note h2, .score dd") == "Older!|1|0|0"
+  expect color_of(tab, crackle, start) == gold and color_of(tab, crackle, older) == red
+
+  click_spot(tab, crackle, start)
+  expect text_of(tab, ".note h2, .score dd") == "That one is younger|1|1|0"
+  expect color_of(tab, crackle, start) == red and color_of(tab, crackle, older) == red
+}
+
+test "she can leap to a far crack, see all of it by a hint, and find her pin again" {
+  set_time_limit(120s)
+  (tab, crackle) = (start_search(), first_bowl())
+  far = Spot { rank: 1, step: 60 }
+  click_spot(tab, crackle, far)
+  expect text_of(tab, ".note h2, .score dd") == "That one doesn’t meet yours|0|0|0"
+  tab.click("Start a new thread there")
+  tab.click("Hint")
+  tab.click("Hint")
+  wait(2s)
+  expect text_of(tab, ".score dd") == "0|0|1"
+  expect color_of(tab, crackle, Spot { rank: 1, step: crackle.cracks[1].path.size - 2 }) == blue
+  tab.click("Find my pin")
+  wait(2s)
+  expect (lens_center(tab) - far.point(crackle).place()).length() < 0.01
+}
+
+test "a drag, an interrupted touch and a click outside the lens choose nothing" {
+  set_time_limit(120s)
+  (tab, crackle) = (start_search(), first_bowl())
+  pixel = pixel_of(tab, crackle, next_older(crackle, starting_spot(crackle).rank))
+  tab.finger_down(glass(), pixel.x, pixel.y)
+  tab.cancel_touch()
+  drag(tab, pixel, pixel + vec2(40.0, 0.0))
+  for x in [150.0, 170.0, 190.0] { drag(tab, vec2(x, 30.0), vec2(x, 30.0)) }
+  expect text_of(tab, ".note h2") == "Among the finest cracks"
+}
+
+test "the keys alone can choose an older crack" {
+  set_time_limit(120s)
+  (tab, crackle) = (start_search(), first_bowl())
+  goal = next_older(crackle, starting_spot(crackle).rank).point(crackle).place()
+  for _ in 0..4 {
+    gap = goal - lens_center(tab)
+    if gap.x.abs() > 1.0 {
+      tab.press(if gap.x > 0.0 { "right" } else { "left" })
+    }
+
+    if gap.y.abs() > 1.2 {
+      tab.press(if gap.y > 0.0 { "down" } else { "up" })
+    }
+  }
+
+  tab.press("enter")
+  expect text_of(tab, ".note h2") == "Older!"
 }

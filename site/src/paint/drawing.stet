@@ -42,3 +42,8 @@ pub fn fill_glow(
   trace_circle(pen, center, radius)
   pen.fill()
 }
+
+pub fn trace_line(pen: Pen, places: [Vector]) {
+  pen.begin_path()
+  for place in places { pen.line_to(place.x, place.y) }
+}

@@ -4,10 +4,22 @@ import ../rules/bowl { Bowl }
 import ../rules/camera { Camera, Frame }
 import ./drawing { Pen, trace_circle }
 import ./magnifier
+import ./thread
+import ../rules/hunt { Hunt }
+import ../rules/trail { Spot }
+import ../rules/crackle { Crackle }
 import ./tiles { Shot, Tiles }
 
 // All that a frame depends on, apart from the bowl. While it stays the same, nothing is redrawn.
-pub data Scene { frame: Frame, density: F64, sight: Camera, lens_presence: F64 }
+pub data Scene {
+  frame: Frame,
+  density: F64,
+  sight: Camera,
+  lens_presence: F64,
+  search: Hunt?,
+  aimed_at: Spot?,
+  ripple: F64,
+}
 
 pub fn Scene.paint(self, pen: Pen, bowl: Bowl, edit painted: Tiles) {
   shot = Shot {
@@ -29,8 +41,20 @@ pub fn Scene.paint(self, pen: Pen, bowl: Bowl, edit painted: Tiles) {
   }
 
   painted.draw(pen, bowl, shot)
+  pen.line_cap = :round
+  pen.line_join = :round
+  @paint_marks(pen, bowl.crackle, shot)
   pen.restore()
   if @lens_presence > 0.0 { magnifier.paint(pen, @frame.middle(), @lens_radius()) }
+}
+
+fn Scene.paint_marks(self, pen: Pen, crackle: Crackle, shot: Shot) {
+  search = @search else return
+  thread.paint_hunt(pen, crackle, search, shot)
+  thread.paint_ripple(pen, shot.pixel_of(search.trail.pin.point(crackle)), @ripple)
+  if @aimed_at is some(spot) {
+    thread.paint_ring(pen, shot.pixel_of(spot.point(crackle)), 7.0, "#2a2118")
+  }
 }
 
 // The magnifier comes down from the viewer's eye, so at first its ring is outside the frame.

@@ -4,7 +4,7 @@ import ./fracture
 import ./point { Point, Vector }
 import ./trail { Spot }
 
-// A tap right on a junction could mean either crack. So her own crack, and those that it ends on,
+// A tap near a junction could mean either crack. So her own crack, and those that it ends on,
 // count as nearer by this share of the reach.
 const benefit_of_doubt = 0.2
 
@@ -27,7 +27,15 @@ pub fn spot_near(crackle: Crackle, held: Int, place: Vector, reach: F64) -> Spot
     }
   }
 
-  nearest
+  through_line(crackle, try nearest)
+}
+
+// The very point of a junction belongs to the crack that runs through it.
+fn through_line(crackle: Crackle, spot: Spot) -> Spot {
+  crack = crackle.cracks[spot.rank]
+  if 0 < spot.step < crack.path.size - 1 { return spot }
+  anchor = if spot.step == 0 { crack.start } else { crack.end }
+  if anchor.wall is :crack(rank) { Spot { rank, step: anchor.step } } else { spot }
 }
 
 // How near a step comes to a place, and at what share of its length.

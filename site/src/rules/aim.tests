@@ -11,3 +11,8 @@ test "a doubtful tap isn't taken for a younger crack, but a clear one is" {
   expect spot_near(square_dish(), 2, vec2(15.0, 4.7), 2.0) == Spot { rank: 2, step: 5 }
   expect spot_near(square_dish(), 2, vec2(15.0, 4.2), 2.0) == Spot { rank: 3, step: 4 }
 }
+
+test "a tap on the very point of a junction is for the crack that runs through" {
+  expect spot_near(square_dish(), 3, vec2(10.0, 9.8), 1.0) == Spot { rank: 0, step: 10 }
+  expect spot_near(square_dish(), 3, vec2(10.0, 0.2), 1.0) == Spot { rank: 1, step: 0 }
+}

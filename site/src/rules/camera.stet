@@ -58,3 +58,12 @@ pub fn Camera.toward(self, goal: Camera, share: F64) -> Camera {
   travel = if goal.span.is_near(@span, 0.01) { share } else { (span - @span) / (goal.span - @span) }
   Camera { center: @center.mix(goal.center, travel), span }
 }
+
+// Shows all of these places, and at least `least_span` millimeters.
+pub fn Camera.around(places: [Vector], least_span: F64) -> Camera {
+  require places.size > 0
+
+  center = places[0].mix(places[places.size - 1], 0.5)
+  furthest = places.map(place => (place - center).length()).max() else 0.0
+  Camera { center, span: max(least_span, 2.5 * furthest) }
+}

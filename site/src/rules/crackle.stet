@@ -14,6 +14,11 @@ pub data Crack { path: List<Point>, start: Anchor, end: Anchor }
 
 pub fn Crack.ends_on(self, wall: Wall) -> Bool { @start.wall == wall or @end.wall == wall }
 
+// The step at which a crack meets a wall that it ends on.
+pub fn Crack.tip_on(self, wall: Wall) -> Int {
+  if @start.wall == wall { 0 } else { @path.size - 1 }
+}
+
 pub fn Crack.spans_bowl(self) -> Bool { @start.wall == :rim and @end.wall == :rim }
 
 pub type Crackle {

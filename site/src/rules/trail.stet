@@ -14,6 +14,12 @@ pub fn Spot.point(self, crackle: Crackle) -> Point { crackle.cracks[@rank].path[
 // The part of one crack that the thread covers, from one of its steps to a later one.
 pub data Leg { rank: Int, from: Int, to: Int }
 
+pub fn Leg.between(rank: Int, one: Int, other: Int) -> Leg {
+  Leg { rank, from: min(one, other), to: max(one, other) }
+}
+
+pub fn Leg.points(self, crackle: Crackle) -> [Point] { crackle.cracks[@rank].path[@from..=@to] }
+
 // What a junction says about another crack, compared with the one that she's on.
 pub type Reading = same | older(junction: Spot) | younger(junction: Spot) | apart
 
@@ -30,11 +36,7 @@ pub type Trail {
   }
 
 pub fn Trail.new(start: Spot) -> Trail {
-  Trail { legs: [leg_between(start.rank, start.step, start.step)], pin: start, entry: start.step }
-}
-
-fn leg_between(rank: Int, one: Int, other: Int) -> Leg {
-  Leg { rank, from: min(one, other), to: max(one, other) }
+  Trail { legs: [Leg.between(start.rank, start.step, start.step)], pin: start, entry: start.step }
 }
 
 pub fn read_junction(crackle: Crackle, held: Int, spot: Spot) -> Reading {
@@ -77,10 +79,9 @@ pub fn Trail.follow(edit self, crackle: Crackle, spot: Spot) -> Reading {
       @legs[last] = Leg { rank, from: min(from, spot.step), to: max(to, spot.step) }
     }
     :older(junction) => {
-      held = crackle.cracks[@pin.rank]
-      tip = if held.start.wall == :crack(spot.rank) { 0 } else { held.path.size - 1 }
-      @legs[last] = leg_between(@pin.rank, @entry, tip)
-      @legs.push(leg_between(spot.rank, junction.step, spot.step))
+      tip = crackle.cracks[@pin.rank].tip_on(:crack(spot.rank))
+      @legs[last] = Leg.between(@pin.rank, @entry, tip)
+      @legs.push(Leg.between(spot.rank, junction.step, spot.step))
       @entry = junction.step
     }
     :younger(_) | :apart => return reading

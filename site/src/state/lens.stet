@@ -3,6 +3,7 @@ import vectors { vec2 }
 import extra/gestures { Motion }
 import ../rules/camera { Camera, Frame, narrowest_span }
 import ../rules/point { Vector }
+import ./easing { ease }
 
 // In millimeters. It's near enough to read the junctions among the finest cells.
 const reading_span = 75.0
@@ -21,6 +22,8 @@ pub live magnification = Camera.whole(@bowl_radius).span / @sight.span
 pub fn resize(width: F64, height: F64) {
   @frame = Frame { width: max(1.0, width), height: max(1.0, height) }
 }
+
+pub fn covers(pixel: Vector) -> Bool { (pixel - @frame.middle()).length() <= @frame.lens_radius() }
 
 // Shows all of a new bowl at once.
 pub fn reset(radius: F64) {
@@ -47,6 +50,15 @@ pub fn drop_onto(place: Vector) {
   glide(Camera { center: place, span: reading_span }, 2400ms)
 }
 
+pub fn take_in(places: [Vector]) { glide(Camera.around(places, reading_span), 900ms) }
+
+// Brings a place to the middle if it's near the lens's edge, so that she can tap her way along.
+pub fn keep_in_view(place: Vector) {
+  if (place - @sight.center).length() > 0.25 * @sight.span {
+    glide(Camera { ..@sight, center: place }, 700ms)
+  }
+}
+
 action glide(goal: Camera, time: Duration) {
   restart if running
 
@@ -61,16 +73,4 @@ action fade_to(goal: F64) {
   from = @presence
   await ease(1400ms, share => @presence = from + (goal - from) * share)
   @presence = goal
-}
-
-// Calls `show` in each frame, with a share that starts gently from 0 and slows as it nears 1.
-fn ease(time: Duration, show: fn(F64)) {
-  if Window.matches_media("(prefers-reduced-motion: reduce)") { return }
-  start = await Window.next_frame()
-  loop {
-    now = await Window.next_frame()
-    share = (now - start) / F64(time.ms())
-    if share >= 1.0 { return }
-    show(share * share * (3.0 - 2.0 * share))
-  }
 }

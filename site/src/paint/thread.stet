@@ -1,0 +1,70 @@
+// The marks of a hunt: the gold thread, its pin, and notes on the latest junction. The pen measures
+// in CSS pixels, so they keep their size at any zoom.
+import browser
+import ../rules/crackle { Crackle }
+import ../rules/hunt { Hunt }
+import ../rules/point { Vector }
+import ../rules/trail { Leg, Spot, Trail }
+import ./drawing { Pen, stroke, trace_circle, trace_line }
+import ./tiles { Shot }
+
+pub const gold = "#ffc83d"
+const vermilion = "#d6402b"
+const cobalt = "#2159c9"
+
+pub fn paint_hunt(pen: Pen, crackle: Crackle, hunt: Hunt, shot: Shot) {
+  pin = shot.pixel_of(hunt.trail.pin.point(crackle))
+  if hunt.hinted.has(hunt.trail.pin.rank) { paint_hint(pen, crackle, hunt.trail.pin.rank, shot) }
+  paint_thread(pen, crackle, hunt.trail, shot)
+  match hunt.latest {
+    :chose_younger(spot, junction) => paint_misreading(pen, crackle, spot, junction, shot)
+    :chose_apart(spot) => paint_ring(pen, shot.pixel_of(spot.point(crackle)), 9.0, cobalt)
+    else => {}
+  }
+
+  paint_bead(pen, pin, 5.5, vermilion, "#fff8e8")
+}
+
+pub fn paint_thread(pen: Pen, crackle: Crackle, trail: Trail, shot: Shot) {
+  for (color, width) in [("#5a3a08", 5.5), (gold, 3.5)] {
+    for leg in trail.legs {
+      trace_line(pen, shot.pixels_of(leg.points(crackle)))
+      stroke(pen, color, width)
+    }
+  }
+}
+
+fn paint_hint(pen: Pen, crackle: Crackle, rank: Int, shot: Shot) {
+  pixels = shot.pixels_of(crackle.cracks[rank].path)
+  trace_line(pen, pixels)
+  stroke(pen, cobalt, 3.5)
+  for tip in [pixels[0], pixels[pixels.size - 1]] { paint_ring(pen, tip, 13.0, cobalt) }
+}
+
+// Shows the younger crack from where she chose it to where it stops.
+fn paint_misreading(pen: Pen, crackle: Crackle, spot: Spot, junction: Spot, shot: Shot) {
+  tip = crackle.cracks[spot.rank].tip_on(:crack(junction.rank))
+  trace_line(pen, shot.pixels_of(Leg.between(spot.rank, spot.step, tip).points(crackle)))
+  stroke(pen, vermilion, 3.5)
+  paint_ring(pen, shot.pixel_of(junction.point(crackle)), 13.0, vermilion)
+}
+
+pub fn paint_ring(pen: Pen, at: Vector, radius: F64, color: Str) {
+  trace_circle(pen, at, radius)
+  stroke(pen, "#ffffffa0", 4.0)
+  stroke(pen, color, 2.0)
+}
+
+// It spreads and fades as `share` goes from 0 to 1.
+pub fn paint_ripple(pen: Pen, at: Vector, share: F64) {
+  trace_circle(pen, at, 8.0 + 60.0 * share)
+  stroke(pen, "rgb(255 200 61 / {1.0 - share})", 5.0)
+}
+
+pub fn paint_bead(pen: Pen, at: Vector, radius: F64, color: Str, edge: Str) {
+  trace_circle(pen, at, radius)
+  stroke(pen, "#00000040", 7.0)
+  stroke(pen, edge, 4.0)
+  pen.fill_style = color
+  pen.fill()
+}

@@ -1,0 +1,89 @@
+// Helpers for playing bowl 1 in a page test.
+import test_tabs { BrowserTab, TestColor, css, open_tab, wait }
+import vectors { vec2 }
+import ./rules/bowl { cool }
+import ./rules/crackle { Crackle }
+import ./rules/point { Vector }
+import ./rules/route
+import ./rules/trail { Spot }
+
+pub const gold = TestColor { r: 255, g: 200, b: 61, a: 255 }
+pub const red = TestColor { r: 214, g: 64, b: 43, a: 255 }
+pub const blue = TestColor { r: 33, g: 89, b: 201, a: 255 }
+
+pub fn glass() -> Text { css("#glass") }
+
+pub fn first_bowl() -> Crackle { cool(:celadon, 1).crackle }
+
+// A small window and few frames keep the tests quick, since their canvas is drawn in software.
+pub fn open_bowl(width: Int = 900, height: Int = 640) -> BrowserTab {
+  tab = open_tab("/")
+  tab.resize(width, height)
+  tab.set_frame_rate(4)
+  wait(1s)
+  tab
+}
+
+pub fn start_search(width: Int = 900, height: Int = 640) -> BrowserTab {
+  tab = open_bowl(width: width, height: height)
+  tab.click("Take the magnifier")
+  wait(3s)
+  tab
+}
+
+pub fn text_of(tab: BrowserTab, selector: Str) -> Text { tab.texts(css(selector)).join("|") }
+
+fn lens_number(tab: BrowserTab, name: Str) -> F64 {
+  (tab.attribute(css(".plan-lens"), name) else "").to_float() else panic("the plan has no lens")
+}
+
+pub fn lens_center(tab: BrowserTab) -> Vector {
+  vec2(lens_number(tab, "cx"), lens_number(tab, "cy"))
+}
+
+// This goes by the small plan of the bowl, so a test that uses it also finds if that's wrong.
+pub fn pixel_of(tab: BrowserTab, crackle: Crackle, spot: Spot) -> Vector {
+  box = tab.bounding_box(glass())
+  scale = 0.47 * min(box.width, box.height) / lens_number(tab, "r")
+  vec2(box.width, box.height) / 2.0 + (spot.point(crackle).place() - lens_center(tab)) * scale
+}
+
+pub fn color_of(tab: BrowserTab, crackle: Crackle, spot: Spot) -> TestColor {
+  pixel = pixel_of(tab, crackle, spot)
+  tab.color_at(glass(), pixel.x, pixel.y)
+}
+
+pub fn drag(tab: BrowserTab, from: Vector, to: Vector) {
+  tab.point_at(glass(), from.x, from.y)
+  tab.pointer_down()
+  tab.point_at(glass(), to.x, to.y)
+  tab.pointer_up()
+}
+
+// Drags a spot under the lens, and clicks it.
+pub fn click_spot(tab: BrowserTab, crackle: Crackle, spot: Spot) {
+  box = tab.bounding_box(glass())
+  middle = vec2(box.width, box.height) / 2.0
+  var pixel = pixel_of(tab, crackle, spot)
+  while (pixel - middle).length() > 100.0 {
+    half = (pixel - middle) * min(0.5, 170.0 / (pixel - middle).length())
+    drag(tab, middle + half, middle - half)
+    pixel = pixel_of(tab, crackle, spot)
+  }
+
+  drag(tab, pixel, pixel)
+  wait(250ms)
+}
+
+// A spot just past the junction at which a crack ends, on the shortest way to the first crack.
+pub fn next_older(crackle: Crackle, rank: Int) -> Spot {
+  counts = route.junctions_to_first(crackle)
+  for anchor in [crackle.cracks[rank].start, crackle.cracks[rank].end] {
+    if anchor.wall is :crack(older) and counts[older] < counts[rank] {
+      is_early = anchor.step < crackle.cracks[older].path.size / 2
+      return Spot { rank: older, step: anchor.step + if is_early { 1 } else { -1 } }
+    }
+  }
+
+  panic("only the first crack has no older one")
+}

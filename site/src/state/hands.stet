@@ -1,0 +1,62 @@
+// What the pointer, fingers and keys do on the canvas.
+import vectors { vec2 }
+import extra/gestures
+import ../rules/point { Vector }
+import ../rules/trail { Spot }
+import ./game
+import ./lens
+
+// How many pixels from a crack still count as on it.
+const mouse_reach = 16.0
+const finger_reach = 26.0
+const key_reach = 40.0
+
+type Aim = nowhere | mouse(pixel: Vector) | middle
+
+var pointers = gestures.Pointers()
+var aim = Aim.nowhere
+
+// The spot that a click, or Enter, would choose.
+pub live aimed_at: Spot? = match @aim {
+  :nowhere => none
+  :mouse(pixel) => game.spot_at(pixel, mouse_reach)
+  :middle => game.spot_at(lens.frame.middle(), key_reach)
+}
+
+pub fn press(event: PointerEvent) {
+  if event.button == 0 { @pointers.press(event) }
+}
+
+pub fn move(event: PointerEvent) {
+  if @pointers.move(event) is some(motion) {
+    @aim = :nowhere
+    lens.follow(motion)
+  } else if not event.touch {
+    @aim = :mouse(vec2(event.x, event.y))
+  }
+}
+
+pub fn lift(event: PointerEvent) {
+  is_tap = @pointers.lift(event)
+  reach = if event.touch { finger_reach } else { mouse_reach }
+  if is_tap and game.spot_at(vec2(event.x, event.y), reach) is some(spot) { game.choose(spot) }
+}
+
+pub fn cancel(event: PointerEvent) { @pointers.cancel(event) }
+
+pub fn stop_aiming() { @aim = :nowhere }
+
+pub fn turn_wheel(event: PointerEvent) { lens.follow(gestures.wheel(event, always_zooms: true)) }
+
+pub fn press_key(event: KeyEvent) {
+  if gestures.key(event, lens.frame.width, lens.frame.height) is some(motion) {
+    event.prevent_default()
+    @aim = :middle
+
+    // The usual step would carry the middle right over a small cell.
+    lens.follow(gestures.Motion { ..motion, dx: motion.dx / 4.0, dy: motion.dy / 4.0 })
+  } else if event.key == "Enter" {
+    if @aim == :nowhere { @aim = :middle }
+    if @aimed_at is some(spot) { game.choose(spot) }
+  }
+}

@@ -1,0 +1,62 @@
+// What the viewer reads during her search.
+import icons { Icon }
+import ../rules/hunt { Event, Hunt }
+import ../state/game
+import ./welcome { Lesson }
+
+table headline(latest: Event) -> Str {
+  :dropped             => "Among the finest cracks"
+  :went_along          => "Still the same crack"
+  :reached_rim         => "This end meets the rim"
+  :went_older(_)       => "Older!"
+  :chose_younger(_, _) => "That one is younger"
+  :chose_apart(_)      => "That one doesn’t meet yours"
+  :leapt               => "A new thread"
+  :took_hint           => "Here is your whole crack"
+}
+
+table advice(latest: Event) -> Str {
+  :dropped             => "Follow the crack under the red pin until it stops, and tap the crack that stopped it."
+  :went_along          => "Keep going, past the cracks that stop against yours, to where yours stops."
+  :reached_rim         => "What about the other end? Only the first crack meets the rim at both."
+  :went_older(_)       => "Now find where this one stops. Older cracks tend to run further, so zoom out."
+  :chose_younger(_, _) => "It stops against yours, at the red ring. Look for a T where yours is the one that stops."
+  :chose_apart(_)      => "No junction joins the two, so your pin stays put."
+  :leapt               => "Follow this crack to its ends, and see what stops it."
+  :took_hint           => "Look inside the two blue rings. Any crack that stops it there is older."
+}
+
+pub view Guide(search: Hunt) {
+  <section class="guide">
+    <div class="note" class.wrong={search.latest is :chose_younger(_, _)} role="status">
+      <h2>{headline(search.latest)}</h2>
+      <p>
+        {advice(search.latest)}
+        if search.latest is :chose_apart(_) {
+          " " <button class="link" on.click={game.leap()}>"Start a new thread there"</button>
+        }
+      </p>
+    </div>
+    <Score search={search}/>
+    <div class="pair">
+      <button on.click={game.return_to_pin()}>
+        <Icon name={icons.locate_fixed}/>"Find my pin"
+      </button>
+      <button on.click={game.take_hint()}><Icon name={icons.lightbulb}/>"Hint"</button>
+    </div>
+    <div class="reminders">
+      <Lesson/>
+      <p class="aside">
+        "Drag to pan, and scroll to zoom. Or use the arrow keys, + and −, with Enter to choose."
+      </p>
+    </div>
+  </section>
+}
+
+pub view Score(search: Hunt) {
+  <dl class="score">
+    <div><dt>"Junctions"</dt><dd>"{search.junction_count()}"</dd></div>
+    <div><dt>"Misread"</dt><dd>"{search.misread.size}"</dd></div>
+    <div><dt>"Hints"</dt><dd>"{search.hinted.size}"</dd></div>
+  </dl>
+}

@@ -1,0 +1,46 @@
+// Keeps the canvas up to date with the page's state.
+import browser
+import ../paint/scene { Scene }
+import ../paint/tiles { Tiles }
+import ../state/game
+import ../state/hands
+import ../state/kiln
+import ../state/lens
+
+// More pixels than this would cost many more tiles, for no gain that can be seen.
+const most_density = 2.0
+
+// Each bowl gets a canvas of its own, and so tiles of its own.
+pub fn keep_painted(canvas: HTMLCanvasElement) {
+  pen = canvas.get_context("2d") else return
+  bowl = kiln.cooled else return
+  var painted = Tiles(), shown: Scene? = none
+  loop {
+    _ = await Window.next_frame()
+    lens.resize(F64(canvas.client_width), F64(canvas.client_height))
+    wanted = current_scene()
+    if shown == wanted and not painted.is_behind() { continue }
+    fit(canvas, wanted)
+    wanted.paint(pen, bowl.value, edit painted)
+    shown = wanted
+  }
+}
+
+fn current_scene() -> Scene {
+  Scene {
+    frame: lens.frame,
+    density: min(window.device_pixel_ratio, most_density),
+    sight: lens.sight,
+    lens_presence: lens.presence,
+    search: game.search,
+    aimed_at: hands.aimed_at,
+    ripple: game.ripple,
+  }
+}
+
+fn fit(canvas: HTMLCanvasElement, wanted: Scene) {
+  width = (wanted.frame.width * wanted.density).to_int_clamped()
+  height = (wanted.frame.height * wanted.density).to_int_clamped()
+  if canvas.width != width { canvas.width = width }
+  if canvas.height != height { canvas.height = height }
+}
