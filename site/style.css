@@ -65,6 +65,22 @@ h2 { font: 1.4rem / 1.25 var(--font-heading); }
 .reminders { display: grid; gap: 1rem; margin-block: auto; }
 .aside { color: var(--faded); font-size: 0.8rem; }
 
+.replay { display: grid; grid-template-columns: auto 1fr; align-items: center; gap: 0.5rem 0.75rem; }
+.replay input { width: 100%; }
+
+.gauges {
+  display: flex;
+  grid-column: 1 / -1;
+  justify-content: space-between;
+  font: 1.1rem var(--font-heading);
+  font-variant-numeric: tabular-nums lining-nums;
+}
+
+.lineage ol { display: flex; flex-wrap: wrap; padding: 0.4rem 0 0; list-style: none; }
+.lineage li { margin: 0; color: var(--faded); font: 1.25rem / 1.5 var(--font-heading); }
+.lineage li.opened { color: var(--gold); }
+.lineage li + li::before { content: "→"; margin: 0 0.4rem; color: #7a6e5c; font-size: 0.9rem; }
+
 /* The stage */
 
 .stage {

@@ -1,6 +1,8 @@
 // The First Crack: read the junctions in a bowl's glaze, to find the crack that opened first.
 import ./state/game
 import ./state/kiln
+import ./state/replay
+import ./views/verdict { Verdict }
 import ./views/stage { Stage }
 import ./views/welcome { Welcome }
 import ./views/guide { Guide }
@@ -13,7 +15,11 @@ view Page() {
       <header>
         <h1>"The First Crack"</h1>
       </header>
-      if game.search is some(search) { <Guide search={search}/> } else { <Welcome/> }
+      match game.search {
+        none => <Welcome/>
+        some(search) if replay.is_on => <Verdict search={search}/>
+        some(search) => <Guide search={search}/>
+      }
     </div>
     <Stage/>
   </main>

@@ -7,7 +7,8 @@ import ./magnifier
 import ./thread
 import ../rules/hunt { Hunt }
 import ../rules/trail { Spot }
-import ../rules/crackle { Crackle }
+import ../rules/timeline
+import ./cooling
 import ./tiles { Shot, Tiles }
 
 // All that a frame depends on, apart from the bowl. While it stays the same, nothing is redrawn.
@@ -19,13 +20,15 @@ pub data Scene {
   search: Hunt?,
   aimed_at: Spot?,
   ripple: F64,
+  replay_seconds: F64?,
 }
 
 pub fn Scene.paint(self, pen: Pen, bowl: Bowl, edit painted: Tiles) {
+  seconds = @replay_seconds else timeline.seconds_long
   shot = Shot {
     camera: @sight,
     frame: @frame,
-    crack_count: bowl.crackle.cracks.size,
+    crack_count: timeline.progress_at(seconds, bowl.crackle.cracks.size).opened,
     density: @density,
   }
 
@@ -43,13 +46,19 @@ pub fn Scene.paint(self, pen: Pen, bowl: Bowl, edit painted: Tiles) {
   painted.draw(pen, bowl, shot)
   pen.line_cap = :round
   pen.line_join = :round
-  @paint_marks(pen, bowl.crackle, shot)
+  @paint_marks(pen, bowl, shot)
   pen.restore()
   if @lens_presence > 0.0 { magnifier.paint(pen, @frame.middle(), @lens_radius()) }
 }
 
-fn Scene.paint_marks(self, pen: Pen, crackle: Crackle, shot: Shot) {
+fn Scene.paint_marks(self, pen: Pen, bowl: Bowl, shot: Shot) {
   search = @search else return
+  if @replay_seconds is some(seconds) {
+    cooling.paint(pen, bowl, search.trail, seconds, shot)
+    return
+  }
+
+  crackle = bowl.crackle
   thread.paint_hunt(pen, crackle, search, shot)
   thread.paint_ripple(pen, shot.pixel_of(search.trail.pin.point(crackle)), @ripple)
   if @aimed_at is some(spot) {

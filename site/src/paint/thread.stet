@@ -4,30 +4,30 @@ import browser
 import ../rules/crackle { Crackle }
 import ../rules/hunt { Hunt }
 import ../rules/point { Vector }
-import ../rules/trail { Leg, Spot, Trail }
+import ../rules/trail { Leg, Spot }
 import ./drawing { Pen, stroke, trace_circle, trace_line }
 import ./tiles { Shot }
 
 pub const gold = "#ffc83d"
-const vermilion = "#d6402b"
+pub const vermilion = "#d6402b"
 const cobalt = "#2159c9"
 
 pub fn paint_hunt(pen: Pen, crackle: Crackle, hunt: Hunt, shot: Shot) {
   pin = shot.pixel_of(hunt.trail.pin.point(crackle))
   if hunt.hinted.has(hunt.trail.pin.rank) { paint_hint(pen, crackle, hunt.trail.pin.rank, shot) }
-  paint_thread(pen, crackle, hunt.trail, shot)
+  paint_legs(pen, crackle, hunt.trail.legs, shot)
   match hunt.latest {
     :chose_younger(spot, junction) => paint_misreading(pen, crackle, spot, junction, shot)
     :chose_apart(spot) => paint_ring(pen, shot.pixel_of(spot.point(crackle)), 9.0, cobalt)
     else => {}
   }
 
-  paint_bead(pen, pin, 5.5, vermilion, "#fff8e8")
+  paint_pin(pen, pin)
 }
 
-pub fn paint_thread(pen: Pen, crackle: Crackle, trail: Trail, shot: Shot) {
+pub fn paint_legs(pen: Pen, crackle: Crackle, legs: [Leg], shot: Shot) {
   for (color, width) in [("#5a3a08", 5.5), (gold, 3.5)] {
-    for leg in trail.legs {
+    for leg in legs {
       trace_line(pen, shot.pixels_of(leg.points(crackle)))
       stroke(pen, color, width)
     }
@@ -61,10 +61,10 @@ pub fn paint_ripple(pen: Pen, at: Vector, share: F64) {
   stroke(pen, "rgb(255 200 61 / {1.0 - share})", 5.0)
 }
 
-pub fn paint_bead(pen: Pen, at: Vector, radius: F64, color: Str, edge: Str) {
-  trace_circle(pen, at, radius)
+fn paint_pin(pen: Pen, at: Vector) {
+  trace_circle(pen, at, 5.5)
   stroke(pen, "#00000040", 7.0)
-  stroke(pen, edge, 4.0)
-  pen.fill_style = color
+  stroke(pen, "#fff8e8", 4.0)
+  pen.fill_style = vermilion
   pen.fill()
 }

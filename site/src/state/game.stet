@@ -7,12 +7,32 @@ import ../rules/trail { Spot }
 import ./easing { ease }
 import ./kiln
 import ./lens
+import ./replay
 
 // It's none until she takes the magnifier.
 pub var search: Hunt? = none
 
 // How far the ripple from her latest junction has spread, from 0 to 1.
 pub var ripple = 1.0
+
+live junctions_to_first = if kiln.cooled is some(bowl) {
+  route.junctions_to_first(bowl.crackle)
+} else {
+  List<Int>()
+}
+
+// These are from where her thread starts, and from where it ends.
+pub live fewest_junctions = if @search is some(search) {
+  @junctions_to_first[search.trail.legs[0].rank]
+} else {
+  0
+}
+
+pub live junctions_left = if @search is some(search) {
+  @junctions_to_first[search.trail.pin.rank]
+} else {
+  0
+}
 
 pub fn begin() {
   bowl = kiln.cooled else return
@@ -21,11 +41,11 @@ pub fn begin() {
   lens.drop_onto(start.point(bowl.crackle).place())
 }
 
-// The spot that a tap on this pixel would choose. Outside the lens, there's none.
+// The spot that a tap on this pixel would choose. There's none outside the lens, or after her pick.
 pub fn spot_at(pixel: Vector, reach_in_pixels: F64) -> Spot? {
   bowl = try kiln.cooled
   held = (try @search).trail.pin.rank
-  if not lens.covers(pixel) { return none }
+  if replay.is_on or not lens.covers(pixel) { return none }
   reach = reach_in_pixels / lens.sight.pixels_per_millimeter(lens.frame)
   aim.spot_near(bowl.crackle, held, lens.sight.to_bowl(lens.frame, pixel), reach)
 }
@@ -62,4 +82,10 @@ pub fn return_to_pin() {
   bowl = kiln.cooled else return
   current = @search else return
   lens.take_in([current.trail.pin.point(bowl.crackle).place()])
+}
+
+// Her pick is the crack that her pin is on.
+pub fn make_pick() {
+  lens.put_away()
+  replay.play()
 }

@@ -50,6 +50,11 @@ pub fn drop_onto(place: Vector) {
   glide(Camera { center: place, span: reading_span }, 2400ms)
 }
 
+pub fn put_away() {
+  fade_to(0.0)
+  glide(Camera.whole(@bowl_radius), 1400ms)
+}
+
 pub fn take_in(places: [Vector]) { glide(Camera.around(places, reading_span), 900ms) }
 
 // Brings a place to the middle if it's near the lens's edge, so that she can tap her way along.

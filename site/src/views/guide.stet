@@ -50,6 +50,9 @@ pub view Guide(search: Hunt) {
         "Drag to pan, and scroll to zoom. Or use the arrow keys, + and −, with Enter to choose."
       </p>
     </div>
+    <button class="primary" on.click={game.make_pick()}>
+      <Icon name={icons.flame}/>"My pin is on the first crack"
+    </button>
   </section>
 }
 

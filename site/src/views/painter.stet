@@ -6,6 +6,7 @@ import ../state/game
 import ../state/hands
 import ../state/kiln
 import ../state/lens
+import ../state/replay
 
 // More pixels than this would cost many more tiles, for no gain that can be seen.
 const most_density = 2.0
@@ -35,6 +36,7 @@ fn current_scene() -> Scene {
     search: game.search,
     aimed_at: hands.aimed_at,
     ripple: game.ripple,
+    replay_seconds: replay.seconds,
   }
 }
 

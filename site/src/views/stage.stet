@@ -5,6 +5,7 @@ import ../state/game
 import ../state/hands
 import ../state/kiln
 import ../state/lens
+import ../state/replay
 import ./painter
 import ./plan { Plan }
 
@@ -19,7 +20,7 @@ pub view Stage() {
       <output class="magnification" aria-label="Magnification" aria-live="off">
         "×{lens.magnification.to_fixed(1)}"
       </output>
-      <Plan/>
+      if not replay.is_on { <Plan/> }
       <buttons.Buttons
         can_zoom_in={lens.can_zoom_in}
         can_zoom_out={lens.can_zoom_out}

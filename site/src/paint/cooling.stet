@@ -1,0 +1,100 @@
+// What a replay draws over the bowl: its glow, the crack that's running, and the viewer's pick.
+import browser
+import vectors { vec2 }
+import ../rules/bowl { Bowl }
+import ../rules/crackle { Crackle }
+import ../rules/point { Vector }
+import ../rules/timeline { Progress }
+import ../rules/trail { Trail }
+import ./drawing { Pen, fill_glow, stroke, trace_line }
+import ./thread { gold, vermilion }
+import ./tiles { Shot }
+
+pub fn paint(pen: Pen, bowl: Bowl, trail: Trail, seconds: F64, shot: Shot) {
+  progress = timeline.progress_at(seconds, bowl.crackle.cracks.size)
+  paint_glow(pen, bowl.ware.radius, timeline.glow_at(seconds), shot)
+  paint_stress(pen, bowl, progress, shot)
+  paint_fresh_cracks(pen, bowl.crackle, progress, shot)
+  thread.paint_legs(pen, bowl.crackle, trail.legs.filter(leg => leg.rank < progress.opened), shot)
+  paint_rivals(pen, bowl.crackle, trail.pin.rank, progress, shot)
+}
+
+fn paint_glow(pen: Pen, radius: F64, glow: F64, shot: Shot) {
+  if glow == 0.0 { return }
+  center = shot.camera.to_screen(shot.frame, vec2(0.0, 0.0))
+  reach = 1.3 * radius * shot.camera.pixels_per_millimeter(shot.frame)
+  pen.global_alpha = min(0.96, 1.8 * glow)
+  fill_glow(pen, center, reach, [
+    (0.0, "hsl({10.0 + 35.0 * glow} 100% {40.0 + 35.0 * glow}%)"),
+    (0.78, "hsl({22.0 * glow} 90% {25.0 + 25.0 * glow}%)"),
+    (0.81, "#e2541670"),
+    (1.0, "#e2541600"),
+  ])
+  pen.global_alpha = 1.0
+}
+
+// The cell that's under the most stress blushes while it cracks.
+fn paint_stress(pen: Pen, bowl: Bowl, progress: Progress, shot: Shot) {
+  outline = bowl.first_cells.get(progress.opened) else return
+
+  // Later cracks come so fast that the blush would be a flicker, so it dies away.
+  strength = (1.0 - F64(progress.opened) / F64(bowl.first_cells.size)).powi(2)
+  trace_line(pen, outline.map(place => shot.camera.to_screen(shot.frame, place)))
+  pen.fill_style = "rgb(255 130 60 / {1.5 * strength * progress.share * (1.0 - progress.share)})"
+  pen.fill()
+}
+
+// The crack that's running glints, and so do the latest few of those that have opened.
+fn paint_fresh_cracks(pen: Pen, crackle: Crackle, progress: Progress, shot: Shot) {
+  running = crackle.cracks.get(progress.opened) else return
+  fresh = min(progress.opened / 12, crackle.cracks.size - progress.opened)
+  for crack in crackle.cracks[progress.opened - fresh..progress.opened] {
+    trace_line(pen, shot.pixels_of(crack.path))
+    stroke(pen, "#fffdf0", 1.5)
+  }
+
+  so_far =
+    shot.pixels_of(running.path[..(F64(running.path.size) * progress.share).to_int_clamped()])
+  tip = so_far.last() else return
+  trace_line(pen, so_far)
+  stroke(pen, "#393029", 4.0)
+  stroke(pen, "#fffdf0", 2.0)
+  fill_glow(pen, tip, 18.0, [(0.15, "#ffffff"), (1.0, "#ffffff00")])
+}
+
+// Her pick is only a dotted promise until its turn comes.
+fn paint_rivals(pen: Pen, crackle: Crackle, pick: Int, progress: Progress, shot: Shot) {
+  picked = shot.pixels_of(crackle.cracks[pick].path)
+  first = shot.pixels_of(crackle.cracks[0].path)
+  pen.save()
+  if pick >= progress.opened { pen.set_line_dash([0.0, 11.0]) }
+  paint_seam(pen, picked, vermilion)
+  pen.restore()
+  if progress.opened > 0 { paint_seam(pen, first, gold) }
+  if progress.opened == 0 or pick != 0 { paint_tag(pen, "your pick", above(picked), "#ffb3a4") }
+  if progress.opened > 0 {
+    paint_tag(pen, "the first crack", above(first[..first.size / 2]), gold)
+  }
+}
+
+fn paint_seam(pen: Pen, pixels: [Vector], color: Str) {
+  trace_line(pen, pixels)
+  stroke(pen, "#3d2406", 7.0)
+  stroke(pen, color, 5.0)
+}
+
+fn above(pixels: [Vector]) -> Vector { pixels[pixels.size / 2] - vec2(0.0, 28.0) }
+
+// A word on a dark tag, which is centered on `at`.
+fn paint_tag(pen: Pen, text: Str, at: Vector, color: Str) {
+  pen.font = "italic 16px Georgia, serif"
+  pen.text_align = :center
+  pen.text_baseline = :middle
+  width = pen.measure_text(text).width + 20.0
+  pen.begin_path()
+  pen.round_rect(at.x - width / 2.0, at.y - 13.0, width, 26.0, 13.0)
+  pen.fill_style = "#1c1814d8"
+  pen.fill()
+  pen.fill_style = color
+  pen.fill_text(text, at.x, at.y)
+}

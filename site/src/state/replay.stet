@@ -1,0 +1,53 @@
+// The replay of the cooling, which tests the viewer's pick.
+import ../rules/timeline { seconds_long }
+import ./kiln
+
+// How far the replay has got. It's none until she has made her pick.
+pub var seconds: F64? = none
+pub var is_playing = false
+
+// It stays true if she winds back, since she can't unsee the first crack.
+pub var has_shown_first = false
+
+pub live is_on = @seconds is not none
+pub live crack_count = Size(kiln.ware.cell_count - 1)
+pub live opened = timeline.progress_at(@seconds else 0.0, @crack_count).opened
+pub live temperature = timeline.temperature_at(@seconds else 0.0)
+pub live is_over = @seconds == seconds_long
+
+pub fn play() {
+  if not @is_on or @is_over { @seconds = 0.0 }
+  @is_playing = true
+}
+
+pub fn pause() { @is_playing = false }
+
+pub fn wind_to(time: F64) {
+  pause()
+  move_to(time)
+}
+
+pub fn clear() {
+  pause()
+  @seconds = none
+  @has_shown_first = false
+}
+
+fn move_to(time: F64) {
+  @seconds = time.clamp(0.0, seconds_long)
+  if @opened > 0 { @has_shown_first = true }
+  if @is_over { pause() }
+}
+
+task advance {
+  run while @is_playing
+
+  var last_frame = await Window.next_frame()
+  loop {
+    now = await Window.next_frame()
+
+    // A hidden tab gets no frames, and the replay should wait for her.
+    move_to((@seconds else 0.0) + min(now - last_frame, 250.0) / 1000.0)
+    last_frame = now
+  }
+}

@@ -1,0 +1,83 @@
+// What the viewer reads while the replay tests her pick.
+import icons { Icon }
+import ../rules/hunt { Hunt }
+import ../rules/timeline
+import ../state/game
+import ../state/replay
+import ./guide { Score }
+
+pub view Verdict(search: Hunt) {
+  live pick = search.trail.pin.rank
+
+  <section class="verdict">
+    <div class="note" class.wrong={replay.has_shown_first and @pick != 0} role="status">
+      if not replay.has_shown_first {
+        <h2>"Back into the fire"</h2>
+        <p>"The bowl will cool just as it did before. Will it crack along your dotted line?"</p>
+      } else if @pick == 0 {
+        <h2><strong>"You found the first crack"</strong></h2>
+        <p>
+          "It ran from rim to rim, with nothing to stop it. {praise(search.junction_count(), game.fewest_junctions)}"
+        </p>
+      } else {
+        <h2>"Yours was crack no. {(@pick + 1).with_commas()}"</h2>
+        <p>
+          "The first, in gold, was {game.junctions_left.with_noun("junction", "junctions")} further back. "
+          "It’s the only one that meets the rim at both ends."
+        </p>
+      }
+    </div>
+    <Controls/>
+    if replay.has_shown_first {
+      <Score search={search}/>
+      <Lineage search={search}/>
+    }
+  </section>
+}
+
+fn praise(junctions: Int, fewest: Int) -> Text {
+  if junctions == 0 { return "You leapt straight onto it." }
+  if junctions == fewest { return "No way back has fewer junctions than yours." }
+  "The shortest way back has {fewest.with_noun("junction", "junctions")}."
+}
+
+expect praise(0, 0) == "You leapt straight onto it."
+expect praise(7, 5) == "The shortest way back has 5 junctions."
+
+view Controls() {
+  <div class="replay">
+    <p class="gauges">
+      <span>"{replay.temperature.with_commas()} °C"</span>
+      <span>"{replay.opened.with_commas()} of {replay.crack_count.with_commas()} cracks"</span>
+    </p>
+    <button
+      class="icon"
+      aria-label={if replay.is_playing { "Pause" } else { "Play" }}
+      autofocus
+      on.click={if replay.is_playing { replay.pause() } else { replay.play() }}
+    >
+      <Icon name={if replay.is_playing { icons.pause } else { icons.play }}/>
+    </button>
+    <input
+      type="range"
+      aria-label="Seconds into the replay"
+      min="0"
+      max={timeline.seconds_long}
+      step="0.05"
+      value={replay.seconds else 0.0}
+      on.input={replay.wind_to(value)}
+    />
+  </div>
+}
+
+// Each crack of her thread lights up when the replay reaches it.
+view Lineage(search: Hunt) {
+  <div class="lineage">
+    <p class="aside">"Your thread, by the order in which its cracks opened"</p>
+    <ol>
+      for leg in search.trail.legs key leg.rank {
+        <li class.opened={leg.rank < replay.opened}>"{(leg.rank + 1).with_commas()}"</li>
+      }
+    </ol>
+  </div>
+}

@@ -1,0 +1,83 @@
+import test_tabs { BrowserTab, TestColor, wait }
+import vectors { vec2 }
+import ../playing {
+  click_spot, drag, first_bowl, glass, gold, next_older, red, start_search, text_of,
+}
+import ../rules/crackle { Crackle }
+import ../rules/point { Vector }
+import ../rules/route { starting_spot }
+
+with test_tabs
+
+// Walks back as far as the crack of this rank, picks it, and returns the ranks on the way.
+fn pick_crack(tab: BrowserTab, crackle: Crackle, goal: Int) -> List<Int> {
+  var spot = starting_spot(crackle)
+  var ranks: List<Int> = [spot.rank]
+  while spot.rank != goal {
+    spot = next_older(crackle, spot.rank)
+    click_spot(tab, crackle, spot)
+    ranks.push(spot.rank)
+  }
+
+  tab.click("My pin is on the first crack")
+  ranks
+}
+
+// Three quarters of the way along a crack, while the whole bowl shows on a canvas of 532 by 640.
+fn pixel_on(crackle: Crackle, rank: Int) -> Vector {
+  path = crackle.cracks[rank].path
+  vec2(266.0, 320.0) + path[path.size * 3 / 4].place() * (500.0 / 660.0)
+}
+
+fn color_on(tab: BrowserTab, crackle: Crackle, rank: Int) -> TestColor {
+  pixel = pixel_on(crackle, rank)
+  tab.color_at(glass(), pixel.x, pixel.y)
+}
+
+// Whether a short row of pixels, well away from the thread, has a line across it.
+fn shows_fine_cracks(tab: BrowserTab) -> Bool {
+  greens = List.filled_by(24, x => tab.color_at(glass(), 150.0 + F64(x), 250.0).g)
+  (greens.max() else 0) - (greens.min() else 0) > 20
+}
+
+fn wind_to(tab: BrowserTab, seconds: Str) {
+  tab.type("Seconds into the replay", seconds)
+  wait(500ms)
+}
+
+test "the right pick is confirmed, but not before the replay has shown it" {
+  set_time_limit(120s)
+  (tab, crackle) = (start_search(), first_bowl())
+  ranks = pick_crack(tab, crackle, 0)
+  wait(4s)
+  expect text_of(tab, ".note h2, .lineage li") == "Back into the fire"
+  wait(2s)
+  expect text_of(tab, ".note h2, .score dd") == "You found the first crack|5|0|0"
+  expect text_of(tab, ".note p").ends_with("No way back has fewer junctions than yours.")
+  expect text_of(tab, ".lineage li") == ranks.map(rank => (rank + 1).with_commas()).join("|")
+  expect text_of(tab, ".lineage .opened") == "1"
+  expect color_on(tab, crackle, 0) == gold and not shows_fine_cracks(tab)
+
+  wind_to(tab, "23.5")
+  tab.click("Play")
+  wait(2s)
+  expect text_of(tab, ".gauges span") == "20 °C|2,999 of 2,999 cracks" and shows_fine_cracks(tab)
+  tab.click("Play")
+  tab.click("Pause")
+  wait(1s)
+  expect text_of(tab, ".gauges span") == "1,260 °C|0 of 2,999 cracks"
+  wind_to(tab, "3")
+  expect text_of(tab, ".note h2") == "You found the first crack" and not shows_fine_cracks(tab)
+}
+
+test "a wrong pick is given its true place, and can't be changed afterward" {
+  set_time_limit(120s)
+  (tab, crackle) = (start_search(), first_bowl())
+  _ = pick_crack(tab, crackle, 1)
+  wind_to(tab, "24")
+  wait(2s)
+  drag(tab, pixel_on(crackle, 0), pixel_on(crackle, 0))
+  expect text_of(tab, ".note h2") == "Yours was crack no. 2"
+  expect text_of(tab, ".note p").starts_with("The first, in gold, was 1 junction further back.")
+  expect color_on(tab, crackle, 0) == gold and color_on(tab, crackle, 1) == red
+}
