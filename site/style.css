@@ -13,22 +13,25 @@
 
 main {
   display: grid;
-  grid-template: minmax(0, 1fr) / 23rem minmax(0, 1fr);
+  grid-template: "header stage" auto "panel stage" minmax(0, 1fr) / 23rem minmax(0, 1fr);
   height: 100dvh;
-  background: #15120f;
+  background: #1c1814;
   color: var(--cream);
 }
 
 /* The panel */
 
+main > header { display: flex; grid-area: header; align-items: start; padding: 1.75rem 1.25rem 0 1.75rem; }
+hgroup { flex: 1; }
+hgroup p { margin: 0; color: var(--faded); font: italic 1rem var(--font-heading); }
+
 .panel {
   display: flex;
+  grid-area: panel;
   flex-direction: column;
   gap: 1.25rem;
   padding: 1.75rem;
   overflow-y: auto;
-  border-right: 1px solid var(--line);
-  background: #1c1814;
 }
 
 .panel section { display: flex; flex: 1; flex-direction: column; gap: 1rem; }
@@ -81,11 +84,32 @@ h2 { font: 1.4rem / 1.25 var(--font-heading); }
 .lineage li.opened { color: var(--gold); }
 .lineage li + li::before { content: "→"; margin: 0 0.4rem; color: #7a6e5c; font-size: 0.9rem; }
 
+/* The shelf */
+
+.shelf { text-align: center; }
+.wares { display: grid; grid-template-columns: repeat(3, 1fr); gap: 0.25rem; margin-block: 1rem; }
+.wares button { display: grid; align-content: end; justify-items: center; padding: 0.75rem 0.25rem; text-align: center; }
+.wares button:hover { background: #ffffff10; }
+.wares small { color: var(--faded); }
+
+.pot {
+  aspect-ratio: 1;
+  margin-bottom: 0.6rem;
+  border: 3px solid #86603c;
+  border-radius: 50%;
+  box-shadow: inset 6px 8px 14px #10282460, 3px 5px 10px #0008;
+}
+
+.pot-celadon { width: 50%; background: #a6cdb7; }
+.pot-ivory { width: 70%; background: #e9dfc6; }
+.pot-sky { width: 92%; background: #a5cad8; }
+
 /* The stage */
 
 .stage {
   position: relative;
   display: grid;
+  grid-area: stage;
   place-items: center;
   container-type: size;
   overflow: hidden;

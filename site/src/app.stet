@@ -1,26 +1,54 @@
 // The First Crack: read the junctions in a bowl's glaze, to find the crack that opened first.
+import icons { Icon }
+import widgets/toasts
+import widgets/tooltips
 import ./state/game
 import ./state/kiln
 import ./state/replay
-import ./views/verdict { Verdict }
-import ./views/stage { Stage }
-import ./views/welcome { Welcome }
 import ./views/guide { Guide }
+import ./views/shelf { Shelf }
+import ./views/stage { Stage }
+import ./views/verdict { Verdict }
+import ./views/welcome { Welcome }
 
-task fire_first_bowl { kiln.fire(:celadon, 1) }
+var is_choosing = false
 
 view Page() {
   <main class="dark">
+    <Masthead/>
+    <Stage/>
     <div class="panel">
-      <header>
-        <h1>"The First Crack"</h1>
-      </header>
       match game.search {
         none => <Welcome/>
         some(search) if replay.is_on => <Verdict search={search}/>
         some(search) => <Guide search={search}/>
       }
+      if replay.has_shown_first {
+        <div class="pair">
+          <button on.click={shelf.copy_link()}><Icon name={icons.link}/>"Copy link"</button>
+          <button class="primary" on.click={@is_choosing = true}>"Fire another bowl"</button>
+        </div>
+      }
     </div>
-    <Stage/>
+    if @is_choosing { <Shelf on.close={@is_choosing = false}/> }
+    <toasts.ToastList/>
+    <tooltips.Tooltips/>
   </main>
+}
+
+view Masthead() {
+  <header>
+    <hgroup>
+      <h1>"The First Crack"</h1>
+      <p>"{kiln.ware.title} no. {kiln.number}"</p>
+    </hgroup>
+    <button
+      class="ghost icon"
+      aria-label="Other bowls"
+      data-tip="Other bowls"
+      on.click={@is_choosing = true}
+    >
+      <Icon name={icons.amphora}/>
+    </button>
+  </header>
 }

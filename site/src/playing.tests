@@ -17,7 +17,7 @@ pub fn first_bowl() -> Crackle { cool(:celadon, 1).crackle }
 
 // A small window and few frames keep the tests quick, since their canvas is drawn in software.
 pub fn open_bowl(width: Int = 900, height: Int = 640) -> BrowserTab {
-  tab = open_tab("/")
+  tab = open_tab("/?ware=celadon&number=1")
   tab.resize(width, height)
   tab.set_frame_rate(4)
   wait(1s)

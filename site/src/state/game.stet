@@ -1,5 +1,6 @@
 // The viewer's search of the bowl that's on the table.
 import ../rules/aim
+import ../rules/bowl { Ware }
 import ../rules/hunt { Hunt }
 import ../rules/point { Vector }
 import ../rules/route
@@ -32,6 +33,12 @@ pub live junctions_left = if @search is some(search) {
   @junctions_to_first[search.trail.pin.rank]
 } else {
   0
+}
+
+pub fn set_table(ware: Ware, number: Int) {
+  @search = none
+  replay.clear()
+  kiln.fire(ware, number)
 }
 
 pub fn begin() {
