@@ -8,7 +8,7 @@ import ../rules/timeline { Progress }
 import ../rules/trail { Trail }
 import ./drawing { Pen, fill_glow, stroke, trace_line }
 import ./thread { gold, vermilion }
-import ./tiles { Shot }
+import ./shots { Shot }
 
 pub fn paint(pen: Pen, bowl: Bowl, trail: Trail, seconds: F64, shot: Shot) {
   progress = timeline.progress_at(seconds, bowl.crackle.cracks.size)

@@ -47,3 +47,11 @@ pub fn trace_line(pen: Pen, places: [Vector]) {
   pen.begin_path()
   for place in places { pen.line_to(place.x, place.y) }
 }
+
+// The pen of a square canvas that isn't on the page.
+pub fn blank_pen(pixels: F64) -> Pen {
+  canvas = document.create_element("canvas")
+  canvas.width = pixels
+  canvas.height = pixels
+  canvas.get_context("2d") else panic("a new canvas has a 2D context")
+}

@@ -5,9 +5,11 @@ import random
 import vectors { vec2 }
 import ../rules/bowl { Ware }
 import ../rules/point { Vector }
-import ./drawing { Patch, Pen, fill_glow, stroke, trace_circle }
+import ./drawing { Patch, Pen, blank_pen, fill_glow, stroke, trace_circle }
 
 const middle = vec2(0.0, 0.0)
+
+const wash_pixels = 768.0
 
 // The same bubbles repeat in squares of this many millimeters.
 const bubble_repeat = 41.0
@@ -31,16 +33,29 @@ fn scatter(count: Size) -> List<Speck> {
   List.filled_by(count, _ => Speck { place: vec2(rng.float(), rng.float()), size: rng.float() })
 }
 
-// The pen measures in millimeters, and `pixel` is the size of one pixel.
-pub fn paint(pen: Pen, ware: Ware, patch: Patch, pixel: F64) {
-  pen.save()
-  pen.scale(ware.radius, ware.radius)
-  paint_lip(pen)
-  trace_circle(pen, middle, 1.0)
-  pen.clip()
+// The glaze's colors take many gradients, but they're smooth. So they're painted once, on a small
+// canvas that's stretched to fit.
+pub type Ground { radius: F64, wash: HTMLCanvasElement }
+
+pub fn Ground.new(ware: Ware) -> Ground {
+  pen = blank_pen(wash_pixels)
+  pen.scale(wash_pixels / 2.0, wash_pixels / 2.0)
+  pen.translate(1, 1)
   paint_glaze(pen, shades_of(ware))
   paint_light(pen)
-  pen.scale(1.0 / ware.radius, 1.0 / ware.radius)
+  Ground { radius: ware.radius, wash: pen.canvas }
+}
+
+// The pen measures in millimeters, and `pixel` is the size of one pixel.
+pub fn Ground.paint(self, pen: Pen, patch: Patch, pixel: F64) {
+  pen.save()
+  pen.scale(@radius, @radius)
+  furthest_corner = patch.low.abs().max(patch.high.abs())
+  if furthest_corner.length() > 0.99 * @radius { paint_lip(pen) }
+  trace_circle(pen, middle, 1.0)
+  pen.clip()
+  pen.draw_image(@wash, -1, -1, 2, 2)
+  pen.scale(1.0 / @radius, 1.0 / @radius)
   if pixel < 0.25 { paint_bubbles(pen, patch) }
   pen.restore()
 }
@@ -57,6 +72,8 @@ fn paint_lip(pen: Pen) {
 
 fn paint_glaze(pen: Pen, shades: Shades) {
   Shades { pooled, body, thin } = shades
+  pen.fill_style = thin
+  pen.fill_rect(-1, -1, 2, 2)
   fill_glow(pen, middle, 1.0, [
     (0.0, body),
     (0.33, pooled),

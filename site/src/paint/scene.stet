@@ -2,14 +2,15 @@
 import browser
 import ../rules/bowl { Bowl }
 import ../rules/camera { Camera, Frame }
+import ../rules/hunt { Hunt }
+import ../rules/timeline
+import ../rules/trail { Spot }
+import ./cooling
 import ./drawing { Pen, trace_circle }
 import ./magnifier
+import ./shots { Shot }
 import ./thread
-import ../rules/hunt { Hunt }
-import ../rules/trail { Spot }
-import ../rules/timeline
-import ./cooling
-import ./tiles { Shot, Tiles }
+import ./tiles { Tiles }
 
 // All that a frame depends on, apart from the bowl. While it stays the same, nothing is redrawn.
 pub data Scene {

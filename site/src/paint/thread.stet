@@ -6,7 +6,7 @@ import ../rules/hunt { Hunt }
 import ../rules/point { Vector }
 import ../rules/trail { Leg, Spot }
 import ./drawing { Pen, stroke, trace_circle, trace_line }
-import ./tiles { Shot }
+import ./shots { Shot }
 
 pub const gold = "#ffc83d"
 pub const vermilion = "#d6402b"

@@ -15,7 +15,7 @@ const most_density = 2.0
 pub fn keep_painted(canvas: HTMLCanvasElement) {
   pen = canvas.get_context("2d") else return
   bowl = kiln.cooled else return
-  var painted = Tiles(), shown: Scene? = none
+  var painted = Tiles(bowl.value), shown: Scene? = none
   loop {
     _ = await Window.next_frame()
     lens.resize(F64(canvas.client_width), F64(canvas.client_height))
