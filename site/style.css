@@ -22,6 +22,7 @@ main {
 /* The panel */
 
 main > header { display: flex; grid-area: header; align-items: start; padding: 1.75rem 1.25rem 0 1.75rem; }
+main > header button[aria-pressed] { background: none; }
 hgroup { flex: 1; }
 hgroup p { margin: 0; color: var(--faded); font: italic 1rem var(--font-heading); }
 

@@ -4,6 +4,7 @@ import widgets/toasts
 import widgets/tooltips
 import ./state/game
 import ./state/kiln
+import ./state/pings
 import ./state/replay
 import ./views/guide { Guide }
 import ./views/shelf { Shelf }
@@ -44,11 +45,20 @@ view Masthead() {
     </hgroup>
     <button
       class="ghost icon"
+      aria-label="Sound"
+      data-tip="Sound"
+      aria-pressed={pings.is_on}
+      on.click={pings.toggle()}
+    >
+      <Icon name={if pings.is_on { icons.volume_2 } else { icons.volume_x }}/>
+    </button>
+    <button
+      class="ghost icon"
       aria-label="Other bowls"
       data-tip="Other bowls"
       on.click={@is_choosing = true}
     >
-      <Icon name={icons.amphora}/>
+      <Icon name={icons.shuffle}/>
     </button>
   </header>
 }

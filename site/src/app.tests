@@ -93,3 +93,11 @@ test "the keys alone can choose an older crack" {
   tab.press("enter")
   expect text_of(tab, ".note h2") == "Older!"
 }
+
+test "the sound can be turned off" {
+  set_time_limit(120s)
+  tab = open_bowl()
+  expect tab.attribute("Sound", "aria-pressed") == "true"
+  tab.click("Sound")
+  expect tab.attribute("Sound", "aria-pressed") == "false"
+}

@@ -8,6 +8,7 @@ import ../rules/trail { Spot }
 import ./easing { ease }
 import ./kiln
 import ./lens
+import ./pings
 import ./replay
 
 // It's none until she takes the magnifier.
@@ -60,9 +61,14 @@ pub fn spot_at(pixel: Vector, reach_in_pixels: F64) -> Spot? {
 pub fn choose(spot: Spot) {
   bowl = kiln.cooled else return
   var current = @search else return
+  junctions_before = current.junction_count()
   current.choose(bowl.crackle, spot)
   if current.trail.pin == spot { lens.keep_in_view(spot.point(bowl.crackle).place()) }
-  if current.latest is :went_older(_) { spread_ripple() }
+  if current.junction_count() > junctions_before {
+    spread_ripple()
+    pings.step_back(current.junction_count())
+  }
+
   @search = current
 }
 

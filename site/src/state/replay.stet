@@ -1,6 +1,7 @@
 // The replay of the cooling, which tests the viewer's pick.
 import ../rules/timeline { seconds_long }
 import ./kiln
+import ./pings
 
 // How far the replay has got. It's none until she has made her pick.
 pub var seconds: F64? = none
@@ -45,9 +46,13 @@ task advance {
   var last_frame = await Window.next_frame()
   loop {
     now = await Window.next_frame()
+    running = @opened
 
     // A hidden tab gets no frames, and the replay should wait for her.
     move_to((@seconds else 0.0) + min(now - last_frame, 250.0) / 1000.0)
     last_frame = now
+
+    // In the rush, a ping for every frame would be a buzz.
+    if @opened > running and (running < 30 or Random.below(3) == 0) { pings.crack(running) }
   }
 }
