@@ -55,7 +55,7 @@ h2 { font: 1.4rem / 1.25 var(--font-heading); }
 .lesson figcaption { color: var(--faded); font-size: 0.875rem; }
 
 /* It's tall enough for any of its messages, so that the buttons under it stay still. */
-.note { min-height: 7.25rem; padding: 0.25rem 0 0.25rem 1rem; border-left: 3px solid var(--gold); }
+.note { flex: none; min-height: 7.25rem; padding: 0.25rem 0 0.25rem 1rem; border-left: 3px solid var(--gold); }
 .note.wrong { border-color: #e5604b; }
 .note h2 + p { margin-top: 0.4rem; color: var(--faded); font-size: 0.95rem; }
 
@@ -66,7 +66,8 @@ h2 { font: 1.4rem / 1.25 var(--font-heading); }
 
 .pair { display: flex; gap: 0.5rem; }
 .pair button { flex-grow: 1; }
-.reminders { display: grid; gap: 1rem; margin-block: auto; }
+.reminders { display: grid; flex: 1; align-content: center; gap: 1rem; }
+.panel .goal { margin-top: auto; text-align: center; }
 .aside { color: var(--faded); font-size: 0.8rem; }
 
 .replay { display: grid; grid-template-columns: auto 1fr; align-items: center; gap: 0.5rem 0.75rem; }
@@ -101,9 +102,9 @@ h2 { font: 1.4rem / 1.25 var(--font-heading); }
   box-shadow: inset 6px 8px 14px #10282460, 3px 5px 10px #0008;
 }
 
-.pot-celadon { width: 50%; background: #a6cdb7; }
-.pot-ivory { width: 70%; background: #e9dfc6; }
-.pot-sky { width: 92%; background: #a5cad8; }
+.pot-celadon { width: 2.6rem; background: #a6cdb7; }
+.pot-ivory { width: 3.8rem; background: #e9dfc6; }
+.pot-sky { width: 5.2rem; background: #a5cad8; }
 
 /* The stage */
 
@@ -146,6 +147,11 @@ h2 { font: 1.4rem / 1.25 var(--font-heading); }
   box-shadow: 0 0 12cqmin #e2541680;
   color: #4a1704;
   font: italic 1.5rem var(--font-heading);
+  animation: breathe 1.2s ease-in-out infinite alternate;
+}
+
+@keyframes breathe {
+  to { opacity: 0.8; }
 }
 
 @keyframes cool {
@@ -162,5 +168,36 @@ h2 { font: 1.4rem / 1.25 var(--font-heading); }
 }
 
 @media (prefers-reduced-motion: reduce) {
-  #glass { animation: none; }
+  #glass, .ember { animation: none; }
+}
+
+/* On a phone the panel goes under the bowl, at a fixed height so that the bowl stays still. */
+@media (max-aspect-ratio: 1) {
+  main { grid-template: "header" auto "stage" minmax(0, 1fr) "panel" min(20rem, 42dvh) / minmax(0, 1fr); }
+}
+
+@media (max-height: 500px) and (orientation: landscape) {
+  main { grid-template-columns: 20rem minmax(0, 1fr); }
+}
+
+@media (max-aspect-ratio: 1), (max-height: 500px) {
+  main > header { align-items: center; padding: 0.5rem 0.5rem 0.5rem 1rem; }
+  h1 { font-size: 1.4rem; }
+  h2 { font-size: 1.2rem; }
+  hgroup p { font-size: 0.85rem; }
+  .panel { gap: 0.5rem; padding: 0.75rem 1rem; }
+  .panel section, .panel .welcome { justify-content: space-between; gap: 0.5rem; }
+  .plan { top: 0.25rem; right: 0.25rem; width: 14cqmin; }
+  .magnification { top: 0.4rem; left: 0.75rem; font-size: 1rem; }
+  .lede { font-size: 1.05rem; }
+  .lesson svg { width: 5.5rem; }
+  .note { min-height: 4.75rem; }
+  .note h2 + p { margin-top: 0.15rem; font-size: 0.85rem; }
+  .score { padding: 0.25rem 0; }
+  .score div { display: flex; align-items: baseline; justify-content: center; gap: 0.4rem; }
+  .score dd, .lineage li, .gauges { font-size: 1rem; }
+}
+
+@media (max-aspect-ratio: 1), (max-height: 680px) {
+  .reminders { display: none; }
 }

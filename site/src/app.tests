@@ -1,8 +1,8 @@
 import test_tabs { css, wait }
 import vectors { vec2 }
 import ./playing {
-  blue, click_spot, color_of, drag, first_bowl, glass, gold, lens_center, next_older, open_bowl,
-  pixel_of, red, start_search, text_of,
+  blue, click_spot, color_of, drag, first_bowl, glass, gold, lens_center, lens_number, next_older,
+  open_bowl, pixel_of, red, start_search, text_of,
 }
 import ./rules/route { starting_spot }
 import ./rules/trail { Spot }
@@ -20,10 +20,10 @@ test "the page opens on a round, green bowl" {
 test "the magnifier drops in close, and zooms by its buttons, the wheel and keys" {
   set_time_limit(120s)
   tab = start_search()
-  expect text_of(tab, ".magnification") == "×8.8"
+  expect text_of(tab, ".magnification") == "×13.2"
   tab.click("Zoom out")
   wait(1s)
-  expect text_of(tab, ".magnification") == "×4.4"
+  expect text_of(tab, ".magnification") == "×6.6"
   tab.press_in(glass(), "0")
   expect text_of(tab, ".magnification") == "×1.0" and tab.is_disabled("Zoom out")
   tab.scroll_by(glass(), 0.0, -200.0)
@@ -100,4 +100,26 @@ test "the sound can be turned off" {
   expect tab.attribute("Sound", "aria-pressed") == "true"
   tab.click("Sound")
   expect tab.attribute("Sound", "aria-pressed") == "false"
+}
+
+test "on a phone, she can tap and pinch, and can't pick before she has done anything" {
+  set_time_limit(120s)
+  (tab, crackle) = (start_search(width: 375, height: 667), first_bowl())
+  pick = tab.bounding_box("My pin is on the first crack")
+  expect pick.y + pick.height <= 667.0 and not tab.overflows_horizontally(css("html"))
+  expect tab.is_disabled("My pin is on the first crack")
+
+  pixel = pixel_of(tab, crackle, next_older(crackle, starting_spot(crackle).rank))
+  tab.finger_down(glass(), pixel.x, pixel.y)
+  tab.finger_up()
+  expect text_of(tab, ".note h2") == "Older!" and tab.is_enabled("My pin is on the first crack")
+
+  radius_before = lens_number(tab, "r")
+  tab.finger_down(glass(), 100.0, 170.0)
+  tab.finger_down(glass(), 300.0, 170.0, finger: 2)
+  tab.finger_move(glass(), 200.0, 170.0, finger: 2)
+  tab.finger_up()
+  tab.finger_up(finger: 2)
+  expect text_of(tab, ".note h2") == "Older!"
+    and lens_number(tab, "r").is_near(2.0 * radius_before, 0.01)
 }

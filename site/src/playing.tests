@@ -33,7 +33,7 @@ pub fn start_search(width: Int = 900, height: Int = 640) -> BrowserTab {
 
 pub fn text_of(tab: BrowserTab, selector: Str) -> Text { tab.texts(css(selector)).join("|") }
 
-fn lens_number(tab: BrowserTab, name: Str) -> F64 {
+pub fn lens_number(tab: BrowserTab, name: Str) -> F64 {
   (tab.attribute(css(".plan-lens"), name) else "").to_float() else panic("the plan has no lens")
 }
 

@@ -12,10 +12,10 @@ import ./point { Point, Vector, direction }
 const cells_remembered = 40
 
 // The radius is in millimeters.
-pub table Ware | title: Str         | cell_count: Int | radius: F64 {
-  celadon      | "Celadon bowl"     | 3_000           | 300.0
-  ivory        | "Ivory basin"      | 7_000           | 450.0
-  sky          | "Sky-blue charger" | 15_000          | 660.0
+pub table Ware | title: Str     | cell_count: Int | radius: F64 {
+  celadon      | "Celadon bowl" | 3_000           | 300.0
+  ivory        | "Ivory basin"  | 7_000           | 450.0
+  sky          | "Sky charger"  | 15_000          | 660.0
 }
 
 pub data Bowl {

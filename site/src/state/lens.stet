@@ -5,8 +5,8 @@ import ../rules/camera { Camera, Frame, narrowest_span }
 import ../rules/point { Vector }
 import ./easing { ease }
 
-// In millimeters. It's near enough to read the junctions among the finest cells.
-const reading_span = 75.0
+// In pixels to the millimeter. It's near enough to read and tap the junctions of the finest cells.
+const reading_scale = 10.0
 
 var bowl_radius = 300.0
 pub var frame = Frame { width: 800.0, height: 800.0 }
@@ -14,6 +14,8 @@ pub var sight = Camera.whole(300.0)
 
 // From 0, where the magnifier is put away, to 1, where it's over the bowl.
 pub var presence = 0.0
+
+live reading_span = 2.0 * @frame.lens_radius() / reading_scale
 
 pub live can_zoom_in = @sight.span > narrowest_span
 pub live can_zoom_out = @sight.span < Camera.whole(@bowl_radius).span
@@ -47,7 +49,7 @@ pub fn zoom_by(factor: F64) {
 
 pub fn drop_onto(place: Vector) {
   fade_to(1.0)
-  glide(Camera { center: place, span: reading_span }, 2400ms)
+  glide(Camera { center: place, span: @reading_span }, 2400ms)
 }
 
 pub fn put_away() {
@@ -55,7 +57,7 @@ pub fn put_away() {
   glide(Camera.whole(@bowl_radius), 1400ms)
 }
 
-pub fn take_in(places: [Vector]) { glide(Camera.around(places, reading_span), 900ms) }
+pub fn take_in(places: [Vector]) { glide(Camera.around(places, @reading_span), 900ms) }
 
 // Brings a place to the middle if it's near the lens's edge, so that she can tap her way along.
 pub fn keep_in_view(place: Vector) {

@@ -50,7 +50,9 @@ pub view Guide(search: Hunt) {
         "Drag to pan, and scroll to zoom. Or use the arrow keys, + and −, with Enter to choose."
       </p>
     </div>
-    <button class="primary" on.click={game.make_pick()}>
+    <p class="aside goal">"Only the first crack meets the rim at both ends."</p>
+    // On a phone this takes the place of "Take the magnifier", which may get a second tap.
+    <button class="primary" disabled={search.latest == :dropped} on.click={game.make_pick()}>
       <Icon name={icons.flame}/>"My pin is on the first crack"
     </button>
   </section>
