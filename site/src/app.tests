@@ -123,3 +123,31 @@ test "on a phone, she can tap and pinch, and can't pick before she has done anyt
   expect text_of(tab, ".note h2") == "Older!"
     and lens_number(tab, "r").is_near(2.0 * radius_before, 0.01)
 }
+
+test "every crack under the lens is drawn where it lies" {
+  set_time_limit(120s)
+  (tab, crackle) = (start_search(), first_bowl())
+  wait(4s)
+  middles = List.filled_by(crackle.cracks.size, rank => Spot {
+    rank,
+    step: crackle.cracks[rank].path.size / 2,
+  })
+
+  center = lens_center(tab)
+  in_view = middles.filter(spot => (spot.point(crackle).place() - center).length() < 15.0)
+  expect in_view.size >= 5
+  var bare = 0
+  for spot in in_view {
+    pixel = pixel_of(tab, crackle, spot)
+    expect tab.color_at(glass(), pixel.x, pixel.y).b < 145
+    if tab.color_at(glass(), pixel.x + 9.0, pixel.y).b >= 145 { bare += 1 }
+  }
+
+  // A little to one side there's usually bare glaze, so it isn't just dark all over.
+  expect bare > in_view.size / 2
+}
+
+test "random clicks and keys never break the page" {
+  set_time_limit(240s)
+  start_search().run_random_steps(30)
+}

@@ -1,3 +1,5 @@
+import ./bowl { cool }
+
 // The lens is 940 pixels across, so this camera has 10 pixels to the millimeter.
 const square = Frame { width: 1000.0, height: 1000.0 }
 const close = Camera { center: vec2(20.0, -30.0), span: 94.0 }
@@ -24,4 +26,12 @@ test "a glide zooms by equal ratios, and arrives" {
   goal = Camera { center: vec2(50.0, 0.0), span: 376.0 }
   expect close.toward(goal, 0.5) == Camera { center: vec2(30.0, -20.0), span: 188.0 }
   expect close.toward(goal, 1.0) == goal
+}
+
+test "a hint's camera has all of any crack inside the lens" {
+  for crack in cool(:celadon, each(1..=6)).crackle.cracks {
+    places = crack.path.map(point => point.place())
+    camera = Camera.around(places, 30.0).kept_on(300.0)
+    expect places.all(place => (place - camera.center).length() < camera.span / 2.0)
+  }
 }

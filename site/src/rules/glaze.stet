@@ -55,6 +55,11 @@ pub fn Glaze.open(edit self, cut: Cut) {
   claim @crackle.cracks[rank].start == broken.outline[cut.from].anchor
   claim @crackle.cracks[rank].end == broken.outline[cut.to].anchor
 
+  // The glaze on each side of it becomes a cell.
+  spec halves = split(broken.outline, cut, rank)
+  claim any piece in @cells.items() { piece.outline == halves.0 }
+  claim any piece in @cells.items() { piece.outline == halves.1 }
+
   // No other cell changes, and nor does any older crack.
   claim every other in old @cells.items() { other == broken or @cells.items().has(other) }
   claim every older, crack in old @crackle.cracks { @crackle.cracks[older] == crack }
