@@ -62,6 +62,8 @@ test "she can leap to a far crack, see all of it by a hint, and find her pin aga
   tab.click("Find my pin")
   wait(2s)
   expect (lens_center(tab) - far.point(crackle).place()).length() < 0.01
+  tab.press("right")
+  expect lens_center(tab).x > far.point(crackle).place().x + 1.0
 }
 
 test "a drag, an interrupted touch and a click outside the lens choose nothing" {

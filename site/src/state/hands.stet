@@ -55,7 +55,7 @@ pub fn press_key(event: KeyEvent) {
 
     // The usual step would carry the middle right over a small cell.
     lens.follow(gestures.Motion { ..motion, dx: motion.dx / 4.0, dy: motion.dy / 4.0 })
-  } else if event.key == "Enter" {
+  } else if event.key == "Enter" and not event.repeat {
     if @aim == :nowhere { @aim = :middle }
     if @aimed_at is some(spot) { game.choose(spot) }
   }

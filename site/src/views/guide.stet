@@ -33,16 +33,37 @@ pub view Guide(search: Hunt) {
       <p>
         {advice(search.latest)}
         if search.latest is :chose_apart(_) {
-          " " <button class="link" on.click={game.leap()}>"Start a new thread there"</button>
+          " "
+          <button
+            class="link"
+            on.click={
+              game.leap()
+              return_keys()
+            }
+          >
+            "Start a new thread there"
+          </button>
         }
       </p>
     </div>
     <Score search={search}/>
     <div class="pair">
-      <button on.click={game.return_to_pin()}>
+      <button
+        on.click={
+          game.return_to_pin()
+          return_keys()
+        }
+      >
         <Icon name={icons.locate_fixed}/>"Find my pin"
       </button>
-      <button on.click={game.take_hint()}><Icon name={icons.lightbulb}/>"Hint"</button>
+      <button
+        on.click={
+          game.take_hint()
+          return_keys()
+        }
+      >
+        <Icon name={icons.lightbulb}/>"Hint"
+      </button>
     </div>
     <div class="reminders">
       <Lesson/>
@@ -57,6 +78,9 @@ pub view Guide(search: Hunt) {
     </button>
   </section>
 }
+
+// The arrow keys should go on panning after she has pressed a button.
+fn return_keys() { Window.focus("glass") }
 
 pub view Score(search: Hunt) {
   <dl class="score">
