@@ -81,13 +81,15 @@ test "the keys alone can choose an older crack" {
   set_time_limit(120s)
   (tab, crackle) = (start_search(), first_bowl())
   goal = next_older(crackle, starting_spot(crackle).rank).point(crackle).place()
+
+  // She stops within half of a key's step.
   for _ in 0..4 {
     gap = goal - lens_center(tab)
-    if gap.x.abs() > 1.0 {
+    if gap.x.abs() > 0.7 {
       tab.press(if gap.x > 0.0 { "right" } else { "left" })
     }
 
-    if gap.y.abs() > 1.2 {
+    if gap.y.abs() > 0.8 {
       tab.press(if gap.y > 0.0 { "down" } else { "up" })
     }
   }

@@ -32,12 +32,43 @@ fn has_crossing(paths: [List<Point>]) -> Bool {
   false
 }
 
+fn bar_at(crackle: Crackle, anchor: Anchor) -> [Point] {
+  if anchor.wall is :crack(rank) { crackle.cracks[rank].path[..] } else { crackle.rim[..] }
+}
+
 // How many degrees the stem of a T is from square.
 fn slant(crackle: Crackle, anchor: Anchor, stem: Point) -> F64 {
-  bar = if anchor.wall is :crack(rank) { crackle.cracks[rank].path[..] } else { crackle.rim[..] }
+  bar = bar_at(crackle, anchor)
   across = bar[anchor.step + 1].place() - bar[anchor.step - 1].place()
   down = stem.place() - bar[anchor.step].place()
   (across.dot(down) / across.length() / down.length()).asin().to_degrees().abs()
+}
+
+// The way from a path's point to the place that's this far along it, or to its tip if that's
+// nearer.
+fn arm(path: [Point], from: Int, way: Int, millimeters: F64) -> Vector {
+  var step = from, place = path[from].place(), left = millimeters
+  while left > 0.0 and path.get(step + way) is some(next) {
+    run = next.place() - place
+    place += run * min(1.0, left / run.length())
+    left -= run.length()
+    step += way
+  }
+
+  place - path[from].place()
+}
+
+fn degrees_between(a: Vector, b: Vector) -> F64 { a.cross(b).abs().atan2(a.dot(b)).to_degrees() }
+
+// She takes the straightest two arms for the older crack, so they have to be that, and plainly.
+fn expect_tee(crackle: Crackle, anchor: Anchor, path: [Point], tip: Int) {
+  bar = bar_at(crackle, anchor)
+  for millimeters in [1.0, 2.0, 3.0] {
+    (back, ahead) = (arm(bar, anchor.step, -1, millimeters), arm(bar, anchor.step, 1, millimeters))
+    stem = arm(path, tip, if tip == 0 { 1 } else { -1 }, millimeters)
+    rival = max(degrees_between(stem, back), degrees_between(stem, ahead))
+    expect degrees_between(back, ahead) > rival + 15.0
+  }
 }
 
 fn expect_readable(bowl: Bowl) {
@@ -47,6 +78,8 @@ fn expect_readable(bowl: Bowl) {
     expect crack.path.all(point => point.place().length() < bowl.ware.radius + 0.001)
     expect slant(crackle, crack.start, crack.path[1]) < 30.5
     expect slant(crackle, crack.end, crack.path[crack.path.size - 2]) < 30.5
+    expect_tee(crackle, crack.start, crack.path, 0)
+    expect_tee(crackle, crack.end, crack.path, crack.path.size - 1)
   }
 }
 
@@ -69,6 +102,11 @@ test "the search for crossings tells an X from a T" {
 test "cracks stay in the bowl, never cross, and meet in Ts" {
   set_time_limit(120s)
   expect_readable(cool(:celadon, each(1..=12)))
+}
+
+test "bowls that once had a Y on the way back are as readable" {
+  set_time_limit(120s)
+  expect_readable(cool(:celadon, each(53, 85, 186, 276)))
 }
 
 test "the larger bowls are as readable" {

@@ -1,8 +1,12 @@
 // The cracks of a bowl, in the order that they opened, and how they meet.
 import ./point { Point }
+import ./tee { Fork }
 
 // A junction stays this many steps from the tip of its wall, so that its T has two arms.
 const shortest_arm = 2
+
+// A junction has to look like a T whether she goes by one step of each arm, or by up to this many.
+const longest_arm = 3
 
 // What a crack can end on. A crack is known by its rank, which is how many opened before it.
 pub type Wall = rim | crack(rank: Int)
@@ -34,6 +38,14 @@ pub type Crackle {
       and point_at(@rim, @cracks, crack.start) == crack.path[0]
       and point_at(@rim, @cracks, crack.end) == crack.path[crack.path.size - 1]
   }
+  // Each tip makes a T, in which the wall is the line that runs through.
+  claim every crack in @cracks {
+    makes_tees(
+      crack,
+      path_of(@rim, @cracks, crack.start.wall),
+      path_of(@rim, @cracks, crack.end.wall),
+    )
+  }
   // The puzzle has one answer: the first crack runs from rim to rim, and no other does.
   claim every rank, crack in @cracks { crack.spans_bowl() == (rank == 0) }
   // No two cracks end at the same point of a wall, or at neighboring points.
@@ -59,9 +71,14 @@ spec fn are_apart(a: Anchor, b: Anchor) -> Bool {
 
 // Returns none if there's no such point, or if it's too near the wall's tip to make a T.
 pub fn point_at(rim: [Point], cracks: [Crack], anchor: Anchor) -> Point? {
-  match anchor.wall {
-    :rim => inner_point(rim, anchor.step)
-    :crack(rank) => inner_point((try cracks.get(rank)).path, anchor.step)
+  inner_point(path_of(rim, cracks, anchor.wall), anchor.step)
+}
+
+// A crack that hasn't opened has no points.
+fn path_of(rim: [Point], cracks: [Crack], wall: Wall) -> [Point] {
+  match wall {
+    :rim => rim
+    :crack(rank) => if 0 <= rank < cracks.size { cracks[rank].path } else { [] }
   }
 }
 
@@ -69,6 +86,14 @@ fn inner_point(path: [Point], step: Int) -> Point? {
   claim if result is some(point) { 0 < step < path.size - 1 and point == path[step] }
 
   if shortest_arm <= step < path.size - shortest_arm { path[step] } else { none }
+}
+
+fn makes_tees(crack: Crack, start_wall: [Point], end_wall: [Point]) -> Bool {
+  Crack { path, start, end } = crack
+  path.size > longest_arm and every reach in 1..=longest_arm {
+    Fork.on(start_wall, start.step, reach, path[reach])?.is_tee() == true
+      and Fork.on(end_wall, end.step, reach, path[path.size - 1 - reach])?.is_tee() == true
+  }
 }
 
 pub fn Crackle.new(take rim: List<Point>) -> Crackle {
@@ -89,10 +114,24 @@ pub fn Crackle.can_join(self, start: Anchor, end: Anchor) -> Bool {
   (@cracks.is_empty() or start.wall != end.wall) and @has_room_at(start) and @has_room_at(end)
 }
 
-// Adds the youngest crack, which runs from `start` through the points `between` to `end`.
-pub fn Crackle.add(edit self, start: Anchor, between: [Point], end: Anchor) {
-  require @can_join(start, end)
+// The crack that would run from `start` through the points `between` to `end`. It's none if they
+// can't be joined, or if it wouldn't make a T at each.
+pub fn Crackle.plan(self, start: Anchor, between: [Point], end: Anchor) -> Crack? {
+  if not @can_join(start, end) { return none }
+  var path = List<Point>()
+  path.push(try point_at(@rim, @cracks, start))
+  path.extend(between)
+  path.push(try point_at(@rim, @cracks, end))
+  crack = Crack { path, start, end }
+  if not makes_tees(crack, path_of(@rim, @cracks, start.wall), path_of(@rim, @cracks, end.wall)) {
+    return none
+  }
 
+  crack
+}
+
+// Adds that crack, as the youngest.
+pub fn Crackle.add(edit self, start: Anchor, between: [Point], end: Anchor) {
   // The new crack takes the last place in the order, and every other keeps its own.
   claim @cracks.size == old @cracks.size + 1 and @rim == old @rim
   claim every rank, crack in old @cracks { @cracks[rank] == crack }
@@ -101,11 +140,7 @@ pub fn Crackle.add(edit self, start: Anchor, between: [Point], end: Anchor) {
     and crack.end == end
     and crack.path[1..crack.path.size - 1] == between
 
-  var path = List<Point>()
-  path.push(point_at(@rim, @cracks, start) else panic("the start has room"))
-  path.extend(between)
-  path.push(point_at(@rim, @cracks, end) else panic("the end has room"))
-  @cracks.push(Crack { path, start, end })
+  @cracks.push(@plan(start, between, end) else panic("only a crack that fits is added"))
   @junctions.add(start)
   @junctions.add(end)
 }

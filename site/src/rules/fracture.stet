@@ -25,6 +25,9 @@ const widest_turn = 1.5
 // The cosine of the sharpest angle at which cracks may meet, which is 60 degrees.
 const most_slant = 0.5
 
+// How far from square a crack may leave its wall, in radians.
+const widest_lean = 0.45
+
 const most_attempts = 400
 
 // Returns none if every attempt fails.
@@ -39,7 +42,7 @@ pub fn find_cut(glaze: Glaze, edit rng: Rng) -> Cut? {
     choosiness = 0.95.powi(attempt)
     start = corner_near(shape.middle, walls, 1 + (5.0 * choosiness).to_int_clamped(), edit rng)
     if not glaze.crackle.has_room_at(outline[start].anchor) { continue }
-    cut = grow(walls, start, edit rng) else continue
+    cut = grow(walls, start, choosiness, edit rng) else continue
     if smaller_share(walls, cut, shape) >= 0.3 * choosiness and glaze.allows(cut) { return cut }
   }
 
@@ -57,9 +60,12 @@ fn smaller_share(walls: [Vector], cut: Cut, whole: Shape) -> F64 {
   min(side.area, whole.area - side.area) / whole.area
 }
 
-// Returns none if the crack grazes a wall, or meets one at a slant.
-fn grow(walls: [Vector], start: Int, edit rng: Rng) -> Cut? {
-  inward = along(walls, start).perpendicular()
+// Returns none if the crack grazes a wall, or meets one at a slant. An awkward cell has few places
+// for a T, so as `choosiness` falls from 1, a crack leans more and is less drawn to the nearest
+// wall.
+fn grow(walls: [Vector], start: Int, choosiness: F64, edit rng: Rng) -> Cut? {
+  lean = widest_lean * (1.0 - choosiness) * (2.0 * rng.float() - 1.0)
+  inward = along(walls, start).perpendicular().rotate(direction(lean))
   wander = Noise { grid_spacing: 1.0, seed: rng.next() }
   var tip = walls[start] + inward * step_length, turn = 0.0, room = 0.0
   var path: List<Vector> = [tip]
@@ -73,7 +79,7 @@ fn grow(walls: [Vector], start: Int, edit rng: Rng) -> Cut? {
       gap = walls[end] - tip
       if gap.length() <= landing_range { return land(walls, start, path, end) }
       pull = max(0.0, 1.0 - gap.length() / turning_range)
-      turn += 0.5 * pull * heading.cross(gap).atan2(heading.dot(gap))
+      turn += 0.5 * choosiness * pull * heading.cross(gap).atan2(heading.dot(gap))
     }
 
     turn = (turn + swerve(wander, F64(path.size))).clamp(-widest_turn, widest_turn)

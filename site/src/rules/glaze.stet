@@ -41,7 +41,8 @@ pub fn Glaze.most_stressed(self) -> read Cell {
 // Whether the cut joins two corners of the most stressed cell, and makes a clear T at each.
 pub fn Glaze.allows(self, cut: Cut) -> Bool {
   outline = @most_stressed().outline
-  cut.to < outline.size and @crackle.can_join(outline[cut.from].anchor, outline[cut.to].anchor)
+  cut.to < outline.size
+    and @crackle.plan(outline[cut.from].anchor, cut.between, outline[cut.to].anchor) is not none
 }
 
 // Opens the next crack.

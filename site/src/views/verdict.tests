@@ -73,11 +73,11 @@ test "the right pick is confirmed, but not before the replay has shown it" {
 test "a wrong pick is given its true place, and can't be changed afterward" {
   set_time_limit(120s)
   (tab, crackle) = (start_search(), first_bowl())
-  _ = pick_crack(tab, crackle, 1)
+  _ = pick_crack(tab, crackle, 2)
   wind_to(tab, "24")
   wait(2s)
   drag(tab, pixel_on(crackle, 0), pixel_on(crackle, 0))
-  expect text_of(tab, ".note h2") == "Yours was crack no. 2"
+  expect text_of(tab, ".note h2") == "Yours was crack no. 3"
   expect text_of(tab, ".note p").starts_with("The first, in gold, was 1 junction further back.")
-  expect color_on(tab, crackle, 0) == gold and color_on(tab, crackle, 1) == red
+  expect color_on(tab, crackle, 0) == gold and color_on(tab, crackle, 2) == red
 }

@@ -1,0 +1,67 @@
+// What makes a junction a T and not a Y, so that the line that runs through it is plain to see.
+import ./point { Point }
+
+// A junction, and a point on each of its arms. The wall's are `back` and `ahead`.
+pub data Fork { junction: Point, back: Point, ahead: Point, stem: Point }
+
+// The fork at one of a wall's steps, going by `reach` steps of the wall, or as many as it has.
+pub fn Fork.on(wall: [Point], step: Int, reach: Int, stem: Point) -> Fork? {
+  if not (0 < step < wall.size - 1 and 0 < reach) { return none }
+  Fork {
+    junction: wall[step],
+    back: wall[step - min(reach, step)],
+    ahead: wall[step + min(reach, wall.size - 1 - step)],
+    stem,
+  }
+}
+
+pub fn Fork.is_tee(self) -> Bool {
+  // The straightest two arms are the wall's, so she can't take the stem for the older crack.
+  claim if result {
+    is_straighter(@junction, (@back, @ahead), (@stem, @back))
+      and is_straighter(@junction, (@back, @ahead), (@stem, @ahead))
+  }
+
+  proof straight_beats_square(@junction, (@back, @ahead), (@stem, @back))
+  proof straight_beats_square(@junction, (@back, @ahead), (@stem, @ahead))
+  is_nearly_straight(@junction, @back, @ahead)
+    and is_nearly_square(@junction, @stem, @back)
+    and is_nearly_square(@junction, @stem, @ahead)
+}
+
+// It bends by less than 1 in 2, which is 26.6 degrees.
+fn is_nearly_straight(junction: Point, a: Point, b: Point) -> Bool {
+  2 * junction.cross(a, b).abs() < -junction.dot(a, b)
+}
+
+// It's less than 45 degrees from square.
+fn is_nearly_square(junction: Point, a: Point, b: Point) -> Bool {
+  junction.dot(a, b).abs() < junction.cross(a, b).abs()
+}
+
+// One pair of arms makes a wider angle than the other, since the sine of the difference is
+// positive.
+spec fn is_straighter(junction: Point, one: (Point, Point), other: (Point, Point)) -> Bool {
+  junction.cross(one.0, one.1).abs() * junction.dot(other.0, other.1)
+    > junction.dot(one.0, one.1) * junction.cross(other.0, other.1).abs()
+}
+
+proof fn straight_beats_square(junction: Point, one: (Point, Point), other: (Point, Point)) {
+  claim if is_nearly_straight(junction, one.0, one.1)
+      and is_nearly_square(junction, other.0, other.1) {
+    is_straighter(junction, one, other)
+  }
+
+  compare_products(
+    junction.cross(one.0, one.1).abs(),
+    junction.dot(one.0, one.1),
+    junction.cross(other.0, other.1).abs(),
+    junction.dot(other.0, other.1),
+  )
+}
+
+proof fn compare_products(sine: Int, cosine: Int, other_sine: Int, other_cosine: Int) {
+  claim if 0 <= sine < -cosine and -other_sine < other_cosine < other_sine {
+    sine * other_cosine > cosine * other_sine
+  }
+}
