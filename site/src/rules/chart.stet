@@ -51,6 +51,19 @@ pub fn Chart.add(edit self, wall: Segment) {
   }
 }
 
+pub spec fn Chart.has_path(self, path: [Point]) -> Bool {
+  every step in 1..path.size { @has(Segment.of(path, step)) }
+}
+
+pub fn Chart.add_path(edit self, path: [Point]) {
+  claim @has_path(path)
+  claim every other: Segment {
+    if (old self).has(other) { @has(other) }
+  }
+
+  for step in 1..path.size { @add(Segment.of(path, step)) }
+}
+
 pub fn Chart.is_clear(self, path: [Point]) -> Bool {
   claim if result {
     every wall: Segment {

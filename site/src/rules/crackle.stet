@@ -1,5 +1,6 @@
 // The cracks of a bowl, in the order that they opened, and how they meet.
 import ./point { Point }
+import ./segment { Segment, keeps_off }
 import ./tee { Fork }
 
 // A junction stays this many steps from the tip of its wall, so that its T has two arms.
@@ -46,6 +47,11 @@ pub type Crackle {
       path_of(@rim, @cracks, crack.end.wall),
     )
   }
+  // Between its tips, a crack touches neither the rim nor any older crack.
+  claim every crack in @cracks { keeps_off_rim(crack.path, @rim) }
+  claim every later in 0..@cracks.size {
+    every earlier in 0..later { keeps_off_crack(@cracks[later].path, @cracks[earlier].path) }
+  }
   // The puzzle has one answer: the first crack runs from rim to rim, and no other does.
   claim every rank, crack in @cracks { crack.spans_bowl() == (rank == 0) }
   // No two cracks end at the same point of a wall, or at neighboring points.
@@ -59,6 +65,14 @@ pub type Crackle {
 
 pub spec fn is_older(wall: Wall, rank: Int) -> Bool {
   if wall is :crack(other) { 0 <= other < rank } else { true }
+}
+
+spec fn keeps_off_rim(path: [Point], rim: [Point]) -> Bool {
+  every step in 0..rim.size { keeps_off(path, Segment.of_loop(rim, step)) }
+}
+
+spec fn keeps_off_crack(path: [Point], older: [Point]) -> Bool {
+  every step in 1..older.size { keeps_off(path, Segment.of(older, step)) }
 }
 
 spec fn is_clear_of(crack: Crack, anchor: Anchor) -> Bool {
@@ -130,8 +144,14 @@ pub fn Crackle.plan(self, start: Anchor, between: [Point], end: Anchor) -> Crack
   crack
 }
 
-// Adds that crack, as the youngest.
+// Adds that crack, as the youngest. The caller looks for crossings, since that takes a Chart, which
+// a finished bowl has no use for.
 pub fn Crackle.add(edit self, start: Anchor, between: [Point], end: Anchor) {
+  proved require if @plan(start, between, end) is some(crack) {
+    keeps_off_rim(crack.path, @rim)
+      and every older in @cracks { keeps_off_crack(crack.path, older.path) }
+  }
+
   // The new crack takes the last place in the order, and every other keeps its own.
   claim @cracks.size == old @cracks.size + 1 and @rim == old @rim
   claim every rank, crack in old @cracks { @cracks[rank] == crack }
@@ -139,6 +159,7 @@ pub fn Crackle.add(edit self, start: Anchor, between: [Point], end: Anchor) {
     and crack.start == start
     and crack.end == end
     and crack.path[1..crack.path.size - 1] == between
+  claim @cracks.last() == old @plan(start, between, end)
 
   @cracks.push(@plan(start, between, end) else panic("only a crack that fits is added"))
   @junctions.add(start)

@@ -1,14 +1,19 @@
 // A glaze that's cooling. It decides which cell cracks next, and its caller says only how.
 import ./cell { Cell, Corner, Cut, Tension, split, stress_of }
+import ./chart { Chart }
 import ./crackle { Anchor, Crackle }
 import ./point { Point }
+import ./segment { Segment }
 
-pub type Glaze { pub readonly crackle: Crackle, cells: Heap<Cell>, tension: Tension }
+pub type Glaze { pub readonly crackle: Crackle, cells: Heap<Cell>, tension: Tension, walls: Chart }
   // Each crack makes two cells of one.
   claim @cells.size == @crackle.cracks.size + 1
   // A cell's stress is never out of date.
   claim every piece in @cells.items() { piece.stress == stress_of(piece.outline, @tension) }
   claim is_heap(@cells.items(), is_more_stressed)
+  // No step of the rim or of a crack is missing from the chart.
+  claim every step in 0..@crackle.rim.size { @walls.has(Segment.of_loop(@crackle.rim, step)) }
+  claim every crack in @crackle.cracks { @walls.has_path(crack.path) }
 
 fn is_more_stressed(a: Cell, b: Cell) -> Bool { a.stress > b.stress }
 
@@ -19,6 +24,8 @@ fn cell_within(take outline: List<Corner>, tension: Tension) -> Cell {
 
 // A glaze that's still in one piece.
 pub fn Glaze.new(rim: [Point], tension: Tension) -> Glaze {
+  claim result.crackle.cracks.is_empty()
+
   outline = List.filled_by(rim.size, step => Corner {
     point: rim[step],
     anchor: Anchor { wall: :rim, step },
@@ -26,7 +33,9 @@ pub fn Glaze.new(rim: [Point], tension: Tension) -> Glaze {
 
   var cells = Heap<Cell>()
   cells.push(cell_within(outline, tension), is_more_stressed)
-  Glaze { crackle: Crackle(rim), cells, tension }
+  var walls = Chart()
+  for step in 0..rim.size { walls.add(Segment.of_loop(rim, step)) }
+  Glaze { crackle: Crackle(rim), cells, tension, walls }
 }
 
 pub fn Glaze.most_stressed(self) -> read Cell {
@@ -38,16 +47,18 @@ pub fn Glaze.most_stressed(self) -> read Cell {
   @cells.peek() else panic("a glaze has at least one cell")
 }
 
-// Whether the cut joins two corners of the most stressed cell, and makes a clear T at each.
+// Whether the cut joins two corners of the most stressed cell, makes a clear T at each, and touches
+// no wall on the way.
 pub fn Glaze.allows(self, cut: Cut) -> Bool {
   outline = @most_stressed().outline
   cut.to < outline.size
-    and @crackle.plan(outline[cut.from].anchor, cut.between, outline[cut.to].anchor) is not none
+    and @crackle.plan(outline[cut.from].anchor, cut.between, outline[cut.to].anchor) is some(crack)
+    and @walls.is_clear(crack.path)
 }
 
 // Opens the next crack.
 pub fn Glaze.open(edit self, cut: Cut) {
-  require @allows(cut)
+  proved require @allows(cut)
   spec rank = old @crackle.cracks.size
   spec broken = old @most_stressed()
 
@@ -68,6 +79,7 @@ pub fn Glaze.open(edit self, cut: Cut) {
   Cell { outline, .. } = @cells.pop(is_more_stressed) else panic("a glaze has at least one cell")
   (one_side, other_side) = split(outline, cut, @crackle.cracks.size)
   @crackle.add(outline[cut.from].anchor, cut.between, outline[cut.to].anchor)
+  @walls.add_path(@crackle.cracks[@crackle.cracks.size - 1].path)
   @cells.push(cell_within(one_side, @tension), is_more_stressed)
   @cells.push(cell_within(other_side, @tension), is_more_stressed)
 }

@@ -37,3 +37,20 @@ test "a tie leaves one of the two to crack next" {
 test "a cut to a corner that the cell doesn't have is refused" {
   expect not Glaze(square_rim(), even_tension).allows(Cut { from: 5, between: [], to: 80 })
 }
+
+// From the crack at x = 6 to the right side, but by way of one point that may be astray.
+fn cut_across(glaze: Glaze, by_way_of: Point) -> Cut {
+  outline = glaze.most_stressed().outline.map(corner => corner.point)
+  Cut {
+    from: outline.find(at(20, 10)) else panic("the cell reaches the right side"),
+    between: [at(19, 10), at(18, 10), at(17, 10), by_way_of, at(9, 10), at(8, 10), at(7, 10)],
+    to: outline.find(at(6, 10)) else panic("the cell reaches the crack"),
+  }
+}
+
+test "a cut that crosses or touches a crack or the rim is refused" {
+  glaze = cut_down(6, even_tension)
+  expect [at(7, 4), at(6, 4), at(5, 4), at(13, 19), at(13, 20), at(13, 21)].filter(
+    point => glaze.allows(cut_across(glaze, point))
+  ) == [at(7, 4), at(13, 19)]
+}
