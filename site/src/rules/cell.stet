@@ -26,14 +26,16 @@ pub data Shape { area: F64, middle: Vector }
 pub fn places(outline: [Corner]) -> List<Vector> { outline.map(corner => corner.point.place()) }
 
 pub fn shape_of(outline: [Vector]) -> Shape {
-  var twice_area = 0.0, moment = vec2(0.0, 0.0)
+  var twice_area = 0.0, moment_x = 0.0, moment_y = 0.0
   for i, here in outline {
-    next = outline[(i + 1) % outline.size]
-    twice_area += here.cross(next)
-    moment += (here + next) * here.cross(next)
+    next = outline[if i + 1 < outline.size { i + 1 } else { 0 }]
+    swept = here.cross(next)
+    twice_area += swept
+    moment_x += (here.x + next.x) * swept
+    moment_y += (here.y + next.y) * swept
   }
 
-  Shape { area: twice_area / 2.0, middle: moment / (3.0 * twice_area) }
+  Shape { area: twice_area / 2.0, middle: vec2(moment_x, moment_y) / (3.0 * twice_area) }
 }
 
 // Glaze shrinks more than the clay under it, so the more of it that's in one piece, the more stress

@@ -28,7 +28,8 @@ const most_slant = 0.5
 // How far from square a crack may leave its wall, in radians.
 const widest_lean = 0.45
 
-const most_attempts = 400
+// Even this many cost far less than firing the bowl again.
+const most_attempts = 4000
 
 // Returns none if every attempt fails.
 pub fn find_cut(glaze: Glaze, edit rng: Rng) -> Cut? {
@@ -43,6 +44,7 @@ pub fn find_cut(glaze: Glaze, edit rng: Rng) -> Cut? {
     start = corner_near(shape.middle, walls, 1 + (5.0 * choosiness).to_int_clamped(), edit rng)
     if not glaze.crackle.has_room_at(outline[start].anchor) { continue }
     cut = grow(walls, start, choosiness, edit rng) else continue
+    if not glaze.crackle.can_join(outline[cut.from].anchor, outline[cut.to].anchor) { continue }
     if smaller_share(walls, cut, shape) >= 0.3 * choosiness and glaze.allows(cut) { return cut }
   }
 
@@ -73,9 +75,10 @@ fn grow(walls: [Vector], start: Int, choosiness: F64, edit rng: Rng) -> Cut? {
     // Searching the walls is the slow part, so it waits until one could be in range.
     if room < turning_range {
       heading = inward.rotate(direction(turn))
-      room = distance_to(walls, tip)
+      near = look_around(walls, tip, heading)
+      room = near.distance
       if room < clearance { return none }
-      end = try nearest_ahead(walls, tip, heading)
+      end = try near.ahead
       gap = walls[end] - tip
       if gap.length() <= landing_range { return land(walls, start, path, end) }
       pull = max(0.0, 1.0 - gap.length() / turning_range)
@@ -109,7 +112,10 @@ fn land(walls: [Vector], start: Int, take path: List<Vector>, end: Int) -> Cut? 
   steps = (gap.length() / step_length).ceil().to_int_clamped()
   for step in 1..steps {
     place = tip.mix(walls[end], F64(step) / F64(steps))
-    if walls.any(wall => wall != walls[end] and (wall - place).length() < clearance) { return none }
+    for corner, wall in walls {
+      if (wall - place).length_squared() < clearance * clearance and corner != end { return none }
+    }
+
     path.push(place)
   }
 
@@ -128,22 +134,22 @@ fn along(walls: [Vector], corner: Int) -> Vector {
   (after - before).normalize_or_zero()
 }
 
-fn distance_to(walls: [Vector], tip: Vector) -> F64 {
-  var least = F64.infinity()
-  for wall in walls { least = min(least, (wall - tip).length_squared()) }
-  least.sqrt()
-}
+// How far off the nearest corner is, and which is the nearest of those that are within 60 degrees
+// of where the crack is heading.
+data Surroundings { distance: F64, ahead: Int? }
 
-// The nearest corner that's within 60 degrees of where the crack is heading.
-fn nearest_ahead(walls: [Vector], tip: Vector, heading: Vector) -> Int? {
-  var nearest: Int? = none, least = F64.infinity()
+fn look_around(walls: [Vector], tip: Vector, heading: Vector) -> Surroundings {
+  var ahead: Int? = none, least_ahead = F64.infinity(), least = F64.infinity()
   for corner, wall in walls {
     gap = wall - tip
-    if gap.length_squared() < least and heading.dot(gap) > 0.5 * gap.length() {
-      nearest = corner
-      least = gap.length_squared()
+    squared = gap.length_squared()
+    if squared >= least_ahead { continue }
+    if squared < least { least = squared }
+    if heading.dot(gap) > 0.0 and heading.dot(gap) > 0.5 * squared.sqrt() {
+      ahead = corner
+      least_ahead = squared
     }
   }
 
-  nearest
+  Surroundings { distance: least.sqrt(), ahead }
 }
