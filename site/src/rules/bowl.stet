@@ -22,6 +22,7 @@ pub data Bowl {
   ware: Ware,
   number: Int,
   crackle: Crackle,
+  tension: Tension,
   // The outline of the cell that each of the first cracks opened in.
   first_cells: List<List<Vector>>,
 }
@@ -41,7 +42,8 @@ fn try_cooling(ware: Ware, number: Int, edit rng: random.Rng) -> Bowl? {
   claim if result is some(bowl) { bowl.crackle.cracks.size + 1 == ware.cell_count }
 
   noise = Noise { grid_spacing: ware.radius, seed: rng.next() }
-  var cooling = Glaze(circle(ware.radius), Tension { noise, unevenness: 1.8 })
+  tension = Tension { noise, unevenness: 1.8 }
+  var cooling = Glaze(circle(ware.radius), tension)
   var first_cells = List<List<Vector>>()
   for rank in 0..ware.cell_count - 1 {
     if rank < cells_remembered { first_cells.push(places(cooling.most_stressed().outline)) }
@@ -49,7 +51,7 @@ fn try_cooling(ware: Ware, number: Int, edit rng: random.Rng) -> Bowl? {
     cooling.open(cut)
   }
 
-  Bowl { ware, number, crackle: cooling.crackle, first_cells }
+  Bowl { ware, number, crackle: cooling.crackle, tension, first_cells }
 }
 
 fn circle(radius: F64) -> List<Point> {

@@ -1,5 +1,6 @@
 // These check the geometry of whole bowls, by sums that the cooling doesn't use.
 import ./crackle { Anchor }
+import ./survey { Survey, stress_within }
 
 data Segment { a: Point, b: Point }
 
@@ -93,6 +94,34 @@ fn encloses(outline: [Vector], place: Vector) -> Bool {
   winding.is_near(tau, 0.001)
 }
 
+// Goes through the cooling again, with the cells that a survey finds in the finished bowl.
+fn expect_stress_decides(bowl: Bowl) {
+  found = Survey(bowl.crackle)
+  whole = found.cell_beside(bowl.crackle.rim[0], bowl.crackle.rim[1], 0)
+  var stresses = Map<List<Point>, F64>()
+  stresses[whole] = stress_within(whole, bowl.tension)
+  for rank, crack in bowl.crackle.cracks {
+    path = crack.path
+    broken = found.cell_beside(path[1], path[0], rank)
+    expect found.cell_beside(path[path.size - 2], path[path.size - 1], rank) == broken
+    corners = broken.map(point => point.place())
+    expect encloses(corners, path[path.size / 2].place())
+    if bowl.first_cells.get(rank) is some(shown) {
+      expect shown.size == corners.size and corners.all(corner => shown.has(corner))
+    }
+
+    // The cooling rounds stress to a thousandth, and takes anything closer for a tie.
+    stress = stresses.swap_remove(broken) else panic("crack {rank} opened in no cell")
+    expect stresses.all((_, other) => other < stress + 0.0011)
+    for (from, to) in [(path[0], path[1]), (path[1], path[0])] {
+      half = found.cell_beside(from, to, rank + 1)
+      stresses[half] = stress_within(half, bowl.tension)
+    }
+  }
+
+  expect stresses.size == bowl.ware.cell_count and stresses.all((_, stress) => stress > 0.0)
+}
+
 test "the search for crossings tells an X from a T" {
   bar: List<Point> = [Point { x: -5000, y: 0 }, Point { x: 5000, y: 0 }]
   expect has_crossing([bar, [Point { x: 0, y: 900 }, Point { x: 0, y: -1 }]])
@@ -121,6 +150,12 @@ test "each of the first cracks runs through the cell that was the most stressed"
     path = bowl.crackle.cracks[rank].path
     expect path[1..path.size - 1].all(point => encloses(outline, point.place()))
   }
+}
+
+test "every crack opened in the cell that was then under the most stress" {
+  set_time_limit(120s)
+  (ware, number) = each((Ware.celadon, 1), (Ware.celadon, 2), (Ware.ivory, 3), (Ware.sky, 4))
+  expect_stress_decides(cool(ware, number))
 }
 
 test "a number always gives the same bowl, and another gives another" {
