@@ -2,6 +2,8 @@
 import icons { Icon }
 import widgets/toasts
 import widgets/tooltips
+import ./rules/crackle { Crackle }
+import ./rules/glaze { Glaze }
 import ./state/game
 import ./state/kiln
 import ./state/pings
@@ -11,6 +13,9 @@ import ./views/shelf { Shelf }
 import ./views/stage { Stage }
 import ./views/verdict { Verdict }
 import ./views/welcome { Welcome }
+
+// Every crack on the page was opened by a Glaze, and so in the cell under the most stress.
+claim never uses Crackle.add except [Glaze.open]
 
 var is_choosing = false
 

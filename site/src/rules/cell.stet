@@ -46,9 +46,18 @@ pub fn stress_of(outline: [Corner], tension: Tension) -> Int {
   (shape.area * pull * stress_per_square_millimeter).round().to_int_clamped(low: 0)
 }
 
+// Whether the way from a corner to this point leads to the cell's side of the wall.
+pub fn leads_inward(outline: [Corner], corner: Int, point: Point) -> Bool {
+  require 0 <= corner < outline.size
+
+  next = outline[if corner + 1 < outline.size { corner + 1 } else { 0 }]
+  outline[corner].point.cross(next.point, point) > 0
+}
+
 // The outlines on the two sides of a cut, which is to be the crack of this rank.
 pub fn split(outline: [Corner], cut: Cut, rank: Int) -> (List<Corner>, List<Corner>) {
   require cut.to < outline.size
+  claim is_made_of(result.0, outline, cut, rank) and is_made_of(result.1, outline, cut, rank)
 
   shared = List.filled_by(cut.between.size, i => {
     Corner { point: cut.between[i], anchor: Anchor { wall: :crack(rank), step: i + 1 } }
@@ -58,4 +67,15 @@ pub fn split(outline: [Corner], cut: Cut, rank: Int) -> (List<Corner>, List<Corn
     outline[cut.from..=cut.to] + shared.reversed(),
     outline[..=cut.from] + shared + outline[cut.to..],
   )
+}
+
+// Each corner of the half is one of the whole's, or a point of the cut with the right step.
+pub spec fn is_made_of(half: [Corner], whole: [Corner], cut: Cut, rank: Int) -> Bool {
+  opaque
+  every corner in half {
+    whole.has(corner)
+      or (corner.anchor.wall == :crack(rank)
+        and 1 <= corner.anchor.step <= cut.between.size
+        and cut.between[corner.anchor.step - 1] == corner.point)
+  }
 }

@@ -114,6 +114,11 @@ pub fn Crackle.new(take rim: List<Point>) -> Crackle {
   Crackle { rim, cracks: [], junctions: Set() }
 }
 
+// The anchor names this very point.
+pub spec fn Crackle.has_point(self, anchor: Anchor, point: Point) -> Bool {
+  path_of(@rim, @cracks, anchor.wall).get(anchor.step) == point
+}
+
 // Whether a new crack could end here. Two Ts that were side by side would read as a crossing.
 pub fn Crackle.has_room_at(self, anchor: Anchor) -> Bool {
   point_at(@rim, @cracks, anchor) is not none

@@ -54,3 +54,10 @@ test "a cut that crosses or touches a crack or the rim is refused" {
     point => glaze.allows(cut_across(glaze, point))
   ) == [at(7, 4), at(13, 19)]
 }
+
+test "a cut that goes round the outside of its cell is refused" {
+  down = each(1, -1)
+  arch = [(5, 1), (5, 2), (5, 3), (9, 3), (9, 2), (9, 1)].map(((x, y)) => at(x, y * down))
+  expect Glaze(square_rim(), even_tension).allows(Cut { from: 5, between: arch, to: 9 })
+    == (down == 1)
+}
