@@ -158,8 +158,25 @@ test "every crack opened in the cell that was then under the most stress" {
   expect_stress_decides(cool(ware, number))
 }
 
+test "a bowl that had to be fired again keeps the rules" {
+  var rng = random.stream(157, Int(Ware.celadon))
+  expect try_cooling(:celadon, 157, edit rng) is none
+  bowl = cool(:celadon, 157)
+  expect_readable(bowl)
+  expect_stress_decides(bowl)
+}
+
 test "a number always gives the same bowl, and another gives another" {
   first = cool(:celadon, 5).crackle.cracks
   expect cool(:celadon, 5).crackle.cracks == first
   expect cool(:celadon, 6).crackle.cracks[0] != first[0]
+}
+
+// If this fails, every link that has been shared now opens another bowl.
+test "a link still gives the bowl that it gave" {
+  set_time_limit(120s)
+  (ware, checksum) =
+    each((Ware.celadon, -718_548_407), (Ware.ivory, 2_093_413_704), (Ware.sky, -2_678_876_272))
+  points = cool(ware, 1).crackle.cracks.flat_map(crack => crack.path)
+  expect points.sum(point => Int(point.x) + 3 * Int(point.y)) == checksum
 }
