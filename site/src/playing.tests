@@ -75,6 +75,11 @@ pub fn click_spot(tab: BrowserTab, crackle: Crackle, spot: Spot) {
   wait(250ms)
 }
 
+pub fn wind_to(tab: BrowserTab, seconds: Str) {
+  tab.type("Seconds into the replay", seconds)
+  wait(500ms)
+}
+
 // A spot just past the junction at which a crack ends, on the shortest way to the first crack.
 pub fn next_older(crackle: Crackle, rank: Int) -> Spot {
   counts = route.junctions_to_first(crackle)

@@ -1,7 +1,7 @@
 import test_tabs { BrowserTab, TestColor, wait }
 import vectors { vec2 }
 import ../playing {
-  click_spot, drag, first_bowl, glass, gold, next_older, red, start_search, text_of,
+  click_spot, drag, first_bowl, glass, gold, next_older, red, start_search, text_of, wind_to,
 }
 import ../rules/crackle { Crackle }
 import ../rules/point { Vector }
@@ -38,11 +38,6 @@ fn color_on(tab: BrowserTab, crackle: Crackle, rank: Int) -> TestColor {
 fn shows_fine_cracks(tab: BrowserTab) -> Bool {
   greens = List.filled_by(24, x => tab.color_at(glass(), 150.0 + F64(x), 250.0).g)
   (greens.max() else 0) - (greens.min() else 0) > 20
-}
-
-fn wind_to(tab: BrowserTab, seconds: Str) {
-  tab.type("Seconds into the replay", seconds)
-  wait(500ms)
 }
 
 test "the right pick is confirmed, but not before the replay has shown it" {
