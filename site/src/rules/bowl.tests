@@ -61,14 +61,16 @@ fn arm(path: [Point], from: Int, way: Int, millimeters: F64) -> Vector {
 
 fn degrees_between(a: Vector, b: Vector) -> F64 { a.cross(b).abs().atan2(a.dot(b)).to_degrees() }
 
-// She takes the straightest two arms for the older crack, so they have to be that, and plainly.
+// She takes the straightest two arms for the older crack, so they have to be that, and plainly. The
+// Crackle looks at three steps of each arm, which may come to only 2 mm, so past that it's less
+// plain.
 fn expect_tee(crackle: Crackle, anchor: Anchor, path: [Point], tip: Int) {
   bar = bar_at(crackle, anchor)
-  for millimeters in [1.0, 2.0, 3.0] {
+  for (millimeters, margin) in [(1.0, 18.0), (2.0, 18.0), (3.0, 5.0)] {
     (back, ahead) = (arm(bar, anchor.step, -1, millimeters), arm(bar, anchor.step, 1, millimeters))
     stem = arm(path, tip, if tip == 0 { 1 } else { -1 }, millimeters)
     rival = max(degrees_between(stem, back), degrees_between(stem, ahead))
-    expect degrees_between(back, ahead) > rival + 15.0
+    expect degrees_between(back, ahead) > rival + margin
   }
 }
 
@@ -81,6 +83,10 @@ fn expect_readable(bowl: Bowl) {
     expect slant(crackle, crack.end, crack.path[crack.path.size - 2]) < 30.5
     expect_tee(crackle, crack.start, crack.path, 0)
     expect_tee(crackle, crack.end, crack.path, crack.path.size - 1)
+
+    // Painting and tapping both rely on this to pass over cracks that are far away.
+    length = F64(crack.path.size) * fracture.step_length
+    expect crack.path.all(point => (point.place() - crack.path[0].place()).length() < length)
   }
 }
 
@@ -136,6 +142,10 @@ test "cracks stay in the bowl, never cross, and meet in Ts" {
 test "bowls that once had a Y on the way back are as readable" {
   set_time_limit(120s)
   expect_readable(cool(:celadon, each(53, 85, 186, 276)))
+}
+
+test "the least plain junction in 2,000 small bowls still reads rightly" {
+  expect_readable(cool(:celadon, 1371))
 }
 
 test "the larger bowls are as readable" {
