@@ -1,7 +1,7 @@
 // The cracks of a bowl, in the order that they opened, and how they meet.
 import ./point { Point }
 import ./segment { Segment, keeps_off }
-import ./tee { Fork }
+import ./tee { is_tee_at, runs_through }
 
 // A junction stays this many steps from the tip of its wall, so that its T has two arms.
 const shortest_arm = 2
@@ -103,10 +103,17 @@ fn inner_point(path: [Point], step: Int) -> Point? {
 }
 
 fn makes_tees(crack: Crack, start_wall: [Point], end_wall: [Point]) -> Bool {
+  claim if result {
+    crack.path.size > 3 and every reach in 1..=3 {
+      runs_through(start_wall, crack.start.step, reach, crack.path[reach])
+        and runs_through(end_wall, crack.end.step, reach, crack.path[crack.path.size - 1 - reach])
+    }
+  }
+
   Crack { path, start, end } = crack
   path.size > longest_arm and every reach in 1..=longest_arm {
-    Fork.on(start_wall, start.step, reach, path[reach])?.is_tee() == true
-      and Fork.on(end_wall, end.step, reach, path[path.size - 1 - reach])?.is_tee() == true
+    is_tee_at(start_wall, start.step, reach, path[reach])
+      and is_tee_at(end_wall, end.step, reach, path[path.size - 1 - reach])
   }
 }
 

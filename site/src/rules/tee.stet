@@ -2,10 +2,16 @@
 import ./point { Point }
 
 // A junction, and a point on each of its arms. The wall's are `back` and `ahead`.
-pub data Fork { junction: Point, back: Point, ahead: Point, stem: Point }
+data Fork { junction: Point, back: Point, ahead: Point, stem: Point }
+
+pub fn is_tee_at(wall: [Point], step: Int, reach: Int, stem: Point) -> Bool {
+  claim if result { runs_through(wall, step, reach, stem) }
+
+  Fork.on(wall, step, reach, stem) is some(found) and found.is_tee()
+}
 
 // The fork at one of a wall's steps, going by `reach` steps of the wall, or as many as it has.
-pub fn Fork.on(wall: [Point], step: Int, reach: Int, stem: Point) -> Fork? {
+fn Fork.on(wall: [Point], step: Int, reach: Int, stem: Point) -> Fork? {
   if not (0 < step < wall.size - 1 and 0 < reach) { return none }
   Fork {
     junction: wall[step],
@@ -15,7 +21,7 @@ pub fn Fork.on(wall: [Point], step: Int, reach: Int, stem: Point) -> Fork? {
   }
 }
 
-pub fn Fork.is_tee(self) -> Bool {
+fn Fork.is_tee(self) -> Bool {
   // The straightest two arms are the wall's, so she can't take the stem for the older crack.
   claim if result {
     is_straighter(@junction, (@back, @ahead), (@stem, @back))
@@ -37,6 +43,15 @@ fn is_nearly_straight(junction: Point, a: Point, b: Point) -> Bool {
 // It's less than 45 degrees from square.
 fn is_nearly_square(junction: Point, a: Point, b: Point) -> Bool {
   junction.dot(a, b).abs() < junction.cross(a, b).abs()
+}
+
+// Going by `reach` steps to each side, the wall is straighter than either line through the stem.
+pub spec fn runs_through(wall: [Point], step: Int, reach: Int, stem: Point) -> Bool {
+  opaque
+  if not (0 < step < wall.size - 1 and 0 < reach) { return false }
+  (back, ahead) = (wall[max(0, step - reach)], wall[min(wall.size - 1, step + reach)])
+  is_straighter(wall[step], (back, ahead), (stem, back))
+    and is_straighter(wall[step], (back, ahead), (stem, ahead))
 }
 
 // One pair of arms makes a wider angle than the other, since the sine of the difference is

@@ -52,10 +52,25 @@ pub fn read_junction(crackle: Crackle, held: Int, spot: Spot) -> Reading {
     :apart => spot.rank != held
   }
 
+  // The junction that she's shown is the very point where the younger crack stops.
+  claim if result is :older(junction) {
+    junction.rank == spot.rank and stops_at(crackle, held, junction)
+  }
+
+  claim if result is :younger(junction) {
+    junction.rank == held and stops_at(crackle, spot.rank, junction)
+  }
+
   if spot.rank == held { return :same }
   if junction_of(crackle.cracks[held], spot.rank) is some(junction) { return :older(junction) }
   if junction_of(crackle.cracks[spot.rank], held) is some(junction) { return :younger(junction) }
   :apart
+}
+
+spec fn stops_at(crackle: Crackle, rank: Int, junction: Spot) -> Bool {
+  crackle.cracks.get(rank) is some(stem)
+    and junction.is_on(crackle)
+    and stem.path.get(stem.tip_on(:crack(junction.rank))) == junction.point(crackle)
 }
 
 // Where a crack ends on the one of this rank, if it does.
