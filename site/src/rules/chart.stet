@@ -94,8 +94,6 @@ fn Chart.is_step_clear(self, path: [Point], step: Int) -> Bool {
     }
 
     for row in down.start..down.end {
-      invariant every done in down.start..row { @is_square_clear(column, done, path, step) }
-
       if not @is_square_clear(column, row, path, step) { return false }
     }
   }
@@ -104,7 +102,6 @@ fn Chart.is_step_clear(self, path: [Point], step: Int) -> Bool {
   prove every wall: Segment {
     if @has(wall) { step_keeps_off(path, step, wall) }
   } by {
-    near_segments_share_a_square(own, wall)
     spec column = max(across.start, columns(wall).start)
     spec row = max(down.start, rows(wall).start)
     prove are_boxes_apart(own, wall) or @has_at(column, row, wall)
@@ -120,9 +117,3 @@ fn Chart.is_square_clear(self, column: Int, row: Int, path: [Point], step: Int) 
   filed = @squares.get(square_at(column, row)) else return true
   filed.all(wall => step_keeps_off(path, step, wall))
 }
-
-proof fn near_segments_share_a_square(a: Segment, b: Segment) {
-  claim are_boxes_apart(a, b) or (overlap(columns(a), columns(b)) and overlap(rows(a), rows(b)))
-}
-
-spec fn overlap(a: Span, b: Span) -> Bool { max(a.start, b.start) < min(a.end, b.end) }

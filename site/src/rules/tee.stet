@@ -28,6 +28,7 @@ fn Fork.is_tee(self) -> Bool {
       and is_straighter(@junction, (@back, @ahead), (@stem, @ahead))
   }
 
+  // The stem could make a line with either arm of the wall.
   proof straight_beats_square(@junction, (@back, @ahead), (@stem, @back))
   proof straight_beats_square(@junction, (@back, @ahead), (@stem, @ahead))
   is_nearly_straight(@junction, @back, @ahead)
