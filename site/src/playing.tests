@@ -33,6 +33,17 @@ pub fn start_search(width: Int = 900, height: Int = 640) -> BrowserTab {
 
 pub fn text_of(tab: BrowserTab, selector: Str) -> Text { tab.texts(css(selector)).join("|") }
 
+// The news, the score, and where the plan shows her thread and her pin.
+pub fn progress(tab: BrowserTab) -> Text {
+  var lines = text_of(tab, ".note h2, .score dd")
+  for leg in 1..=tab.count(css(".plan polyline")) {
+    lines.add("|{tab.attribute(css(".plan polyline:nth-of-type({leg})"), "points") else ""}")
+  }
+
+  for axis in ["cx", "cy"] { lines.add("|{tab.attribute(css(".plan-pin"), axis) else ""}") }
+  lines
+}
+
 pub fn lens_number(tab: BrowserTab, name: Str) -> F64 {
   (tab.attribute(css(".plan-lens"), name) else "").to_float() else panic("the plan has no lens")
 }

@@ -1,8 +1,35 @@
-import test_tabs { wait }
-import ../playing { click_spot, drag, first_bowl, next_older, pixel_of, start_search, text_of }
+import math { tau }
+import random
+import test_tabs { BrowserTab, wait }
+import ../playing {
+  click_spot, drag, first_bowl, glass, next_older, open_bowl, pixel_of, progress, start_search,
+  text_of,
+}
+import ../rules/point { direction }
 import ../rules/route { starting_spot }
 
 with test_tabs
+
+type Hand = mouse | finger
+
+fn press_with(tab: BrowserTab, hand: Hand, pixel: Vector) {
+  match hand {
+    :mouse => {
+      tab.point_at(glass(), pixel.x, pixel.y)
+      tab.pointer_down()
+    }
+    :finger => tab.finger_down(glass(), pixel.x, pixel.y)
+  }
+}
+
+fn lift_with(tab: BrowserTab, hand: Hand) {
+  if hand == :mouse { tab.pointer_up() } else { tab.finger_up() }
+}
+
+fn tap_with(tab: BrowserTab, hand: Hand, pixel: Vector) {
+  press_with(tab, hand, pixel)
+  lift_with(tab, hand)
+}
 
 test "a double click on an older crack is one step, even at the edge of the lens" {
   set_time_limit(120s)
@@ -25,4 +52,41 @@ test "pressing Enter twice for a hint isn't a misreading" {
   wait(150ms)
   tab.press("enter")
   expect text_of(tab, ".note h2, .score dd") == "Here is your whole crack|1|0|1"
+}
+
+test "anywhere in the lens, a double tap does just what its first tap did" {
+  set_time_limit(240s)
+  (tab, crackle) = (start_search(), first_bowl())
+  hand = each(Hand.mouse, Hand.finger)
+  tab.set_reduced_motion(each(false, true))
+  var rng = random.new(Int(hand)), spot = starting_spot(crackle)
+  while spot.rank != 0 {
+    spot = next_older(crackle, spot.rank)
+    pixel = vec2(266.0, 320.0) + direction(tau * rng.float()) * (60.0 + 170.0 * rng.float())
+    drag(tab, vec2(266.0, 320.0), vec2(266.0, 320.0) + pixel - pixel_of(tab, crackle, spot))
+    tap_with(tab, hand, pixel)
+    after_one = progress(tab)
+    expect after_one.starts_with("Older!")
+    wait(250ms)
+    tap_with(tab, hand, pixel + direction(tau * rng.float()) * 3.0)
+    expect progress(tab) == after_one
+    wait(1s)
+  }
+}
+
+test "after any button that hands the keys to the bowl, a second Enter chooses nothing" {
+  set_time_limit(240s)
+  (tab, gap) = (open_bowl(), each(250ms, 3s))
+  for button in ["Take the magnifier", "Hint", "Start a new thread there", "Find my pin"] {
+    if button == "Start a new thread there" {
+      click_spot(tab, first_bowl(), Spot { rank: 1, step: 60 })
+    }
+
+    tab.press_in(button, "enter")
+    after_one = progress(tab)
+    wait(gap)
+    tab.press("enter")
+    expect tab.is_focused(glass()) and progress(tab) == after_one
+    wait(3s)
+  }
 }
