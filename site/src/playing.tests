@@ -40,7 +40,10 @@ pub fn progress(tab: BrowserTab) -> Text {
     lines.add("|{tab.attribute(css(".plan polyline:nth-of-type({leg})"), "points") else ""}")
   }
 
-  for axis in ["cx", "cy"] { lines.add("|{tab.attribute(css(".plan-pin"), axis) else ""}") }
+  for axis in ["cx", "cy"] {
+    lines.add("|{tab.attribute(css(".plan-pin"), axis) else ""}")
+  }
+
   lines
 }
 
@@ -71,8 +74,8 @@ pub fn drag(tab: BrowserTab, from: Vector, to: Vector) {
   tab.pointer_up()
 }
 
-// Drags a spot under the lens, and clicks it.
-pub fn click_spot(tab: BrowserTab, crackle: Crackle, spot: Spot) {
+// Drags a spot to near the middle of the lens, and returns the pixel that it's then at.
+pub fn bring_near(tab: BrowserTab, crackle: Crackle, spot: Spot) -> Vector {
   box = tab.bounding_box(glass())
   middle = vec2(box.width, box.height) / 2.0
   var pixel = pixel_of(tab, crackle, spot)
@@ -82,6 +85,11 @@ pub fn click_spot(tab: BrowserTab, crackle: Crackle, spot: Spot) {
     pixel = pixel_of(tab, crackle, spot)
   }
 
+  pixel
+}
+
+pub fn click_spot(tab: BrowserTab, crackle: Crackle, spot: Spot) {
+  pixel = bring_near(tab, crackle, spot)
   drag(tab, pixel, pixel)
   wait(250ms)
 }

@@ -14,6 +14,7 @@ const key_reach = 40.0
 type Aim = nowhere | mouse(pixel: Vector) | middle
 
 var pointers = gestures.Pointers()
+var taps = gestures.Taps()
 var aim = Aim.nowhere
 
 // The spot that a click, or Enter, would choose.
@@ -37,9 +38,15 @@ pub fn move(event: PointerEvent) {
 }
 
 pub fn lift(event: PointerEvent) {
-  is_tap = @pointers.lift(event)
+  if not @pointers.lift(event) {
+    @taps = gestures.Taps()
+    return
+  }
+
+  // The first tap of two may set the lens gliding, so the second would fall on another crack.
+  if @taps.is_double(event) { return }
   reach = if event.touch { finger_reach } else { mouse_reach }
-  if is_tap and game.spot_at(vec2(event.x, event.y), reach) is some(spot) { game.choose(spot) }
+  if game.spot_at(vec2(event.x, event.y), reach) is some(spot) { game.choose(spot) }
 }
 
 pub fn cancel(event: PointerEvent) { @pointers.cancel(event) }
@@ -56,7 +63,8 @@ pub fn press_key(event: KeyEvent) {
     // The usual step would carry the middle right over a small cell.
     lens.follow(gestures.Motion { ..motion, dx: motion.dx / 4.0, dy: motion.dy / 4.0 })
   } else if event.key == "Enter" and not event.repeat {
-    if @aim == :nowhere { @aim = :middle }
+    // Enter only chooses a crack that she has seen ringed.
     if @aimed_at is some(spot) { game.choose(spot) }
+    if @aim == :nowhere { @aim = :middle }
   }
 }

@@ -2,8 +2,8 @@ import math { tau }
 import random
 import test_tabs { BrowserTab, wait }
 import ../playing {
-  click_spot, drag, first_bowl, glass, next_older, open_bowl, pixel_of, progress, start_search,
-  text_of,
+  bring_near, click_spot, drag, first_bowl, glass, next_older, open_bowl, pixel_of, progress,
+  start_search, text_of,
 }
 import ../rules/point { direction }
 import ../rules/route { starting_spot }
@@ -62,8 +62,8 @@ test "anywhere in the lens, a double tap does just what its first tap did" {
   var rng = random.new(Int(hand)), spot = starting_spot(crackle)
   while spot.rank != 0 {
     spot = next_older(crackle, spot.rank)
-    pixel = vec2(266.0, 320.0) + direction(tau * rng.float()) * (60.0 + 170.0 * rng.float())
-    drag(tab, vec2(266.0, 320.0), vec2(266.0, 320.0) + pixel - pixel_of(tab, crackle, spot))
+    pixel = vec2(266.0, 320.0) + direction(tau * rng.float()) * (120.0 + 110.0 * rng.float())
+    drag(tab, bring_near(tab, crackle, spot), pixel)
     tap_with(tab, hand, pixel)
     after_one = progress(tab)
     expect after_one.starts_with("Older!")
