@@ -90,3 +90,19 @@ test "after any button that hands the keys to the bowl, a second Enter chooses n
     wait(3s)
   }
 }
+
+test "taps still work after a finger was on the bowl as another was fired" {
+  set_time_limit(120s)
+  (tab, crackle) = (open_bowl(), first_bowl())
+  tab.click("Other bowls")
+  tab.click("Celadon bowl")
+  wait(1s)
+  press_with(tab, :finger, vec2(266.0, 320.0))
+  tab.back()
+  lift_with(tab, :finger)
+  wait(1s)
+  tab.click("Take the magnifier")
+  wait(3s)
+  tap_with(tab, :finger, pixel_of(tab, crackle, next_older(crackle, starting_spot(crackle).rank)))
+  expect text_of(tab, ".note h2") == "Older!"
+}
