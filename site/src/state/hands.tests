@@ -2,8 +2,8 @@ import math { tau }
 import random
 import test_tabs { BrowserTab, wait }
 import ../playing {
-  bring_near, click_spot, drag, first_bowl, glass, next_older, open_bowl, pixel_of, progress,
-  start_search, text_of,
+  bring_near, click_spot, drag, first_bowl, glass, lens_center, next_older, open_bowl, pixel_of,
+  progress, start_search, text_of,
 }
 import ../rules/point { direction }
 import ../rules/route { starting_spot }
@@ -105,4 +105,32 @@ test "taps still work after a finger was on the bowl as another was fired" {
   wait(3s)
   tap_with(tab, :finger, pixel_of(tab, crackle, next_older(crackle, starting_spot(crackle).rank)))
   expect text_of(tab, ".note h2") == "Older!"
+}
+
+test "whatever gesture was under way on the last bowl, the next one starts with none" {
+  set_time_limit(240s)
+  (tab, crackle) = (open_bowl(), first_bowl())
+  (hand, is_pinch) = each((Hand.mouse, false), (Hand.finger, false), (Hand.finger, true))
+  tab.click("Other bowls")
+  tab.click("Celadon bowl")
+  wait(1s)
+  press_with(tab, hand, vec2(200.0, 300.0))
+  if is_pinch {
+    tab.finger_down(glass(), 300.0, 300.0, finger: 2)
+    tab.finger_move(glass(), 340.0, 300.0, finger: 2)
+  }
+
+  tab.back()
+  wait(each(0s, 1s))
+  lift_with(tab, hand)
+  if is_pinch { tab.finger_up(finger: 2) }
+  wait(1s)
+  tab.click("Take the magnifier")
+  wait(3s)
+
+  start = starting_spot(crackle)
+  tab.point_at(glass(), 100.0, 320.0)
+  tap_with(tab, hand, pixel_of(tab, crackle, next_older(crackle, start.rank)))
+  expect text_of(tab, ".note h2") == "Older!"
+  expect (lens_center(tab) - start.point(crackle).place()).length() < 0.01
 }
