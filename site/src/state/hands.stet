@@ -24,6 +24,12 @@ pub live aimed_at: Spot? = match @aim {
   :middle => game.spot_at(lens.frame.middle(), key_reach)
 }
 
+// A canvas that has gone never hears its pointers lift, so each new one starts with this.
+pub fn let_go() {
+  @pointers = gestures.Pointers()
+  @aim = :nowhere
+}
+
 pub fn press(event: PointerEvent) {
   if event.button == 0 { @pointers.press(event) }
 }

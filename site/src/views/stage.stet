@@ -37,7 +37,10 @@ view Glass() {
     tabindex="0"
     role="application"
     aria-label="The bowl. The arrow keys pan, plus and minus zoom, and Enter chooses a crack."
-    on.mount={await painter.keep_painted(element)}
+    on.mount={
+      hands.let_go()
+      await painter.keep_painted(element)
+    }
     on.pointerdown={hands.press(event)}
     on.pointermove={hands.move(event)}
     on.pointerup={hands.lift(event)}
