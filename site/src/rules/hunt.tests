@@ -25,6 +25,14 @@ test "she's told of the rim only at a tip that's on it" {
   expect hunt.latest == :went_along
 }
 
+test "on a short crack, the end that stops at another crack isn't said to meet the rim" {
+  var hunt = Hunt(Spot { rank: 3, step: 2 })
+  hunt.choose(square_dish(), Spot { rank: 3, step: 1 })
+  expect hunt.latest == :reached_rim
+  hunt.choose(square_dish(), Spot { rank: 3, step: 3 })
+  expect hunt.latest == :went_along
+}
+
 test "a leap starts a new thread, but only on a crack that's apart" {
   var hunt = Hunt(Spot { rank: 3, step: 2 })
   hunt.choose(square_dish(), Spot { rank: 2, step: 3 })
