@@ -33,6 +33,15 @@ pub fn Hunt.choose(edit self, crackle: Crackle, spot: Spot) {
   // She's never marked wrong for a crack that isn't younger than her own.
   claim if spot.rank <= old @trail.pin.rank { identical(@misread, old @misread) }
 
+  // The end that she's told meets the rim is the one that she's nearer, and it really does.
+  spec own = crackle.cracks[spot.rank]
+  spec steps_left = own.path.size - 1 - spot.step
+  claim if @latest == :reached_rim {
+    @trail.pin == spot
+      and ((spot.step < steps_left and own.start.wall == :rim)
+        or (steps_left < spot.step and own.end.wall == :rim))
+  }
+
   // The second half of a double click shouldn't take away the news of the first.
   if spot == @trail.pin and @latest is :went_older(_) { return }
   @latest = match @trail.follow(crackle, spot) {
