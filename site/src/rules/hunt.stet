@@ -57,8 +57,9 @@ pub fn Hunt.choose(edit self, crackle: Crackle, spot: Spot) {
 
 fn is_at_rim(crackle: Crackle, spot: Spot) -> Bool {
   crack = crackle.cracks[spot.rank]
-  (crack.start.wall == :rim and spot.step < near_tip)
-    or (crack.end.wall == :rim and spot.step >= crack.path.size - near_tip)
+  steps_left = crack.path.size - 1 - spot.step
+  (crack.start.wall == :rim and spot.step < min(near_tip, steps_left))
+    or (crack.end.wall == :rim and steps_left < min(near_tip, spot.step))
 }
 
 // Gives up the thread, and starts another on the unconnected crack that she has just chosen.
