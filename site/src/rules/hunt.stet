@@ -33,6 +33,20 @@ pub fn Hunt.choose(edit self, crackle: Crackle, spot: Spot) {
   // She's never marked wrong for a crack that isn't younger than her own.
   claim if spot.rank <= old @trail.pin.rank { identical(@misread, old @misread) }
 
+  // A tap on her own crack, or on one that hers ends on, moves her pin there. No other tap does.
+  spec held = old @trail.pin.rank
+  spec is_way_back = crackle.cracks[held].ends_on(:crack(spot.rank))
+  claim if spot.rank == held or is_way_back { @trail.pin == spot } else { @trail == old @trail }
+  claim @junction_count() == old @junction_count() + if is_way_back { 1 } else { 0 }
+  claim if is_way_back { @latest is :went_older(_) }
+
+  // The misreadings are just the cracks that she has chosen and that stop against her own.
+  spec is_misread = crackle.cracks[spot.rank].ends_on(:crack(held))
+  claim (@latest is :chose_younger(_, _)) == is_misread
+  claim every rank: Int {
+    @misread.has(rank) == ((old @misread).has(rank) or (is_misread and rank == spot.rank))
+  }
+
   // The end that she's told meets the rim is the one that she's nearer, and it really does.
   spec own = crackle.cracks[spot.rank]
   spec steps_left = own.path.size - 1 - spot.step
