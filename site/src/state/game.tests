@@ -1,7 +1,61 @@
-import test_tabs { wait }
-import ../playing { click_spot, first_bowl, next_older, start_search, text_of }
+import random { Rng }
+import test_tabs { BrowserTab, wait }
+import ../playing { click_spot, first_bowl, next_older, progress, start_search, text_of, wind_to }
+import ../rules/crackle { Crackle }
 
 with test_tabs
+
+type Deed = step_back | go_along | misread | tap_afar | leap | take_hint
+type Absence = reload | other_bowl | fragment
+
+// Does each deed once, in any order. None is tried on the first crack, which she has yet to pick.
+fn wander(tab: BrowserTab, crackle: Crackle, edit rng: Rng) {
+  var deeds: List<Deed> = Deed.all, held = route.starting_spot(crackle).rank
+  rng.shuffle(edit deeds)
+  for deed in deeds {
+    match deed {
+      :step_back => {
+        older = next_older(crackle, held)
+        click_spot(tab, crackle, older)
+        held = older.rank
+      }
+      :go_along => click_spot(tab, crackle, middle_of(crackle, held))
+      :misread => if crackle.cracks.find_where(crack => crack.ends_on(:crack(held))) is some(rank) {
+        click_spot(tab, crackle, middle_of(crackle, rank))
+      }
+      :tap_afar => click_spot(tab, crackle, middle_of(crackle, 2000 + rng.below(999)))
+      :leap => {
+        held = 100 + rng.below(400)
+        click_spot(tab, crackle, middle_of(crackle, held))
+        tab.click("Start a new thread there")
+      }
+      :take_hint => tab.click("Hint")
+    }
+
+    wait(1s)
+  }
+}
+
+fn middle_of(crackle: Crackle, rank: Int) -> Spot {
+  Spot { rank, step: crackle.cracks[rank].path.size / 2 }
+}
+
+fn leave_and_return(tab: BrowserTab, absence: Absence) {
+  match absence {
+    :reload => tab.reload()
+    :other_bowl => {
+      tab.click("Other bowls")
+      tab.click("Celadon bowl")
+      wait(1s)
+      tab.click("Take the magnifier")
+      expect text_of(tab, ".note h2, .score dd") == "Among the finest cracks|0|0|0"
+      tab.back()
+    }
+    :fragment => tab.visit("{tab.address()}#a")
+  }
+
+  wait(1s)
+}
 
 test "a reload keeps her thread" {
   set_time_limit(120s)
@@ -10,4 +64,21 @@ test "a reload keeps her thread" {
   tab.reload()
   wait(1s)
   expect text_of(tab, ".note h2, .score dd, .lede strong") == "Older!|1|0|0"
+}
+
+test "whatever she has done, and however she leaves, she comes back to it" {
+  set_time_limit(240s)
+  (tab, crackle) = (start_search(), first_bowl())
+  absence = each(Absence.reload, Absence.other_bowl, Absence.fragment)
+  var rng = random.new(Int(absence))
+  wander(tab, crackle, edit rng)
+  searched = progress(tab)
+  leave_and_return(tab, absence)
+  expect tab.is_visible("Hint") and progress(tab) == searched
+
+  tab.click("My pin is on the first crack")
+  wind_to(tab, "24")
+  verdict = text_of(tab, ".note, .score dd, .lineage li, .gauges")
+  leave_and_return(tab, absence)
+  expect text_of(tab, ".note, .score dd, .lineage li, .gauges") == verdict
 }
