@@ -2,17 +2,25 @@
 import ../rules/aim
 import ../rules/bowl { Ware }
 import ../rules/hunt { Hunt }
+import ../rules/moves { hunt_after }
 import ../rules/point { Vector }
 import ../rules/route
+import ../rules/timeline
 import ../rules/trail { Spot }
+import ./diary
 import ./easing { ease }
 import ./kiln
 import ./lens
 import ./pings
 import ./replay
 
-// It's none until she takes the magnifier.
-pub var search: Hunt? = none
+live start: Spot? = kiln.cooled.map(bowl => route.starting_spot(bowl.crackle))
+
+// It's none until she takes the magnifier. It follows from the diary, so none of it goes unsaved.
+pub live search: Hunt? = match (kiln.cooled, @start, diary.moves_made) {
+  (some(bowl), some(spot), some(made)) => hunt_after(bowl.crackle, spot, made)
+  else => none
+}
 
 // How far the ripple from her latest junction has spread, from 0 to 1.
 pub var ripple = 1.0
@@ -37,17 +45,25 @@ pub live junctions_left = if @search is some(search) {
 }
 
 pub fn set_table(ware: Ware, number: Int) {
-  @search = none
   replay.clear()
   kiln.fire(ware, number)
 }
 
-pub fn begin() {
+// A search is taken up when she begins it, and again whenever she comes back to its bowl.
+task take_up_search {
+  run while @search is not none
+
   bowl = kiln.cooled else return
-  start = route.starting_spot(bowl.crackle)
-  @search = Hunt(start)
-  lens.drop_onto(start.point(bowl.crackle).place())
+  current = @search else return
+  if diary.moves_made is some(made) and made.has(:pick) {
+    replay.wind_to(timeline.seconds_long)
+  } else {
+    lens.drop_onto(current.trail.pin.point(bowl.crackle).place())
+    Window.focus("glass")
+  }
 }
+
+pub fn begin() { diary.begin() }
 
 // The spot that a tap on this pixel would choose. There's none outside the lens, or after her pick.
 pub fn spot_at(pixel: Vector, reach_in_pixels: F64) -> Spot? {
@@ -60,16 +76,14 @@ pub fn spot_at(pixel: Vector, reach_in_pixels: F64) -> Spot? {
 
 pub fn choose(spot: Spot) {
   bowl = kiln.cooled else return
-  var current = @search else return
-  junctions_before = current.junction_count()
-  current.choose(bowl.crackle, spot)
+  junctions_before = (@search else return).junction_count()
+  diary.record(:choose(spot.rank, spot.step))
+  current = @search else return
   if current.trail.pin == spot { lens.keep_in_view(spot.point(bowl.crackle).place()) }
   if current.junction_count() > junctions_before {
     spread_ripple()
     pings.step_back(current.junction_count())
   }
-
-  @search = current
 }
 
 action spread_ripple() {
@@ -79,16 +93,13 @@ action spread_ripple() {
   @ripple = 1.0
 }
 
-pub fn leap() {
-  if edit @search is some(current) { current.leap() }
-}
+pub fn leap() { diary.record(:leap) }
 
 pub fn take_hint() {
   bowl = kiln.cooled else return
-  var current = @search else return
-  current.take_hint()
+  current = @search else return
+  diary.record(:take_hint)
   lens.take_in(bowl.crackle.cracks[current.trail.pin.rank].path.map(point => point.place()))
-  @search = current
 }
 
 pub fn return_to_pin() {
@@ -99,6 +110,7 @@ pub fn return_to_pin() {
 
 // Her pick is the crack that her pin is on.
 pub fn make_pick() {
+  diary.record(:pick)
   lens.put_away()
   replay.play()
 }

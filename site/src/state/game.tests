@@ -1,6 +1,9 @@
 import random { Rng }
-import test_tabs { BrowserTab, wait }
-import ../playing { click_spot, first_bowl, next_older, progress, start_search, text_of, wind_to }
+import test_tabs { BrowserTab, css, wait }
+import ../playing {
+  click_spot, color_of, first_bowl, glass, lens_center, next_older, open_bowl, progress, red,
+  start_search, text_of, wind_to,
+}
 import ../rules/crackle { Crackle }
 
 with test_tabs
@@ -8,7 +11,7 @@ with test_tabs
 type Deed = step_back | go_along | misread | tap_afar | leap | take_hint
 type Absence = reload | other_bowl | fragment
 
-// Does each deed once, in any order. None is tried on the first crack, which she has yet to pick.
+// Does each deed once, in any order.
 fn wander(tab: BrowserTab, crackle: Crackle, edit rng: Rng) {
   var deeds: List<Deed> = Deed.all, held = route.starting_spot(crackle).rank
   rng.shuffle(edit deeds)
@@ -81,4 +84,42 @@ test "whatever she has done, and however she leaves, she comes back to it" {
   verdict = text_of(tab, ".note, .score dd, .lineage li, .gauges")
   leave_and_return(tab, absence)
   expect text_of(tab, ".note, .score dd, .lineage li, .gauges") == verdict
+}
+
+test "after a reload, the lens is on her pin and the keys are on the bowl" {
+  set_time_limit(120s)
+  (tab, crackle) = (start_search(), first_bowl())
+  far = Spot { rank: 1, step: 60 }
+  click_spot(tab, crackle, far)
+  tab.click("Start a new thread there")
+  tab.reload()
+  wait(4s)
+  expect (lens_center(tab) - far.point(crackle).place()).length() < 0.01
+  expect color_of(tab, crackle, far) == red and tab.is_focused(glass())
+
+  // Another tab has the bowl unmarked.
+  expect open_bowl().is_enabled("Take the magnifier")
+}
+
+test "she can play if nothing can be saved, or if what was saved can't be read" {
+  set_time_limit(120s)
+  (tab, crackle) = (open_bowl(), first_bowl())
+  is_full = each(true, false)
+  if is_full {
+    tab.set_storage_full(true)
+  } else {
+    tab.store(:session, "moves", "[1, 2")
+    tab.reload()
+    wait(1s)
+  }
+
+  tab.click("Take the magnifier")
+  wait(3s)
+  expect tab.has_text(css("body"), "a reload would lose it") == is_full
+  older = next_older(crackle, route.starting_spot(crackle).rank)
+  click_spot(tab, crackle, older)
+  tab.click("Hint")
+  wait(1s)
+  click_spot(tab, crackle, next_older(crackle, older.rank))
+  expect text_of(tab, ".note h2, .score dd") == "Older!|2|0|1"
 }

@@ -11,14 +11,7 @@ pub view Welcome() {
       ", one crack at a time. Can you find the crack that came first?"
     </p>
     <Lesson/>
-    <button
-      class="primary"
-      disabled={kiln.cooled is none}
-      on.click={
-        game.begin()
-        Window.focus("glass")
-      }
-    >
+    <button class="primary" disabled={kiln.cooled is none} on.click={game.begin()}>
       <Icon name={icons.search}/>"Take the magnifier"
     </button>
   </section>

@@ -1,0 +1,32 @@
+// All that she can do in a search. It's saved as a list of these, and worked out again from them.
+import json { Json }
+import ./crackle { Crackle }
+import ./hunt { Hunt }
+import ./trail { Spot }
+
+pub type Move = choose(rank: Int, step: Int) | leap | take_hint | pick
+pub Move is Json
+
+pub fn hunt_after(crackle: Crackle, start: Spot, moves: [Move]) -> Hunt {
+  require start.is_on(crackle)
+  claim result.trail.pin.is_on(crackle)
+
+  var hunt = Hunt(start)
+  for move in moves {
+    invariant hunt.trail.pin.is_on(crackle)
+    invariant if hunt.latest is :chose_apart(spot) { spot.is_on(crackle) }
+
+    match move {
+      :choose(rank, step) => {
+        // What's saved may have been edited, or be from a version of the page with other bowls.
+        spot = Spot { rank, step }
+        if spot.is_on(crackle) { hunt.choose(crackle, spot) }
+      }
+      :leap => hunt.leap()
+      :take_hint => hunt.take_hint()
+      :pick => break
+    }
+  }
+
+  hunt
+}

@@ -1,0 +1,29 @@
+// Her moves on each bowl. The tab keeps them, so they outlast a reload, or Back and Forward, and a
+// link still opens an unmarked bowl elsewhere.
+import storage
+import widgets/toasts
+import ../rules/moves { Move }
+import ./kiln
+
+live by_bowl = storage.slot("moves", Map<Text, List<Move>>(), area: :session, shows_notice: false)
+live bowl_name = "{kiln.ware.name} {kiln.number}"
+
+// It's none until she takes the magnifier to the bowl that's on the table.
+pub live moves_made: List<Move>? = @by_bowl.value.get(@bowl_name)
+
+// The slot's own notice would lie over her pick's button on a phone.
+task warn_if_unsaved {
+  run while @by_bowl.has_failed
+
+  toasts.show("This browser won’t keep your thread, so a reload would lose it.")
+}
+
+pub fn begin() {
+  name = @bowl_name
+  @by_bowl.change(it => it[name] = [])
+}
+
+pub fn record(move: Move) {
+  name = @bowl_name
+  @by_bowl.change(it => it.get_or_insert(name, []).push(move))
+}
