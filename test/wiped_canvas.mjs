@@ -1,0 +1,102 @@
+#!/usr/bin/env node
+// A browser wipes every canvas when its GPU restarts, and then sends "contextrestored". A page test
+// has no step for that, so this does it to the built site, in Chromium.
+import assert from "node:assert";
+import { spawn } from "node:child_process";
+import fs from "node:fs";
+import http from "node:http";
+import os from "node:os";
+import path from "node:path";
+
+const { SITE, PORT, CHROME, CHROME_PATH } = process.env;
+
+// This function runs in the page, before the page's own script.
+function addHelpers() {
+  const pens = new Set();
+  const getContext = HTMLCanvasElement.prototype.getContext;
+  HTMLCanvasElement.prototype.getContext = function (...options) {
+    const pen = getContext.apply(this, options);
+    pens.add(pen);
+    return pen;
+  };
+
+  window.wipe = () => {
+    for (const pen of pens) pen.reset();
+    for (const name of ["contextlost", "contextrestored"]) {
+      for (const pen of [...pens]) pen.canvas.dispatchEvent(new Event(name));
+    }
+  };
+
+  // The picture, once it has stayed the same for 20 frames.
+  window.picture = async () => {
+    let last, frames = 0;
+    while (frames < 20) {
+      await new Promise(requestAnimationFrame);
+      const next = document.querySelector("#glass")?.toDataURL();
+      frames = next && next === last ? frames + 1 : 0;
+      last = next;
+    }
+    return last;
+  };
+}
+
+const server = http.createServer((request, response) => {
+  const name = request.url.startsWith("/?") ? "index.html" : request.url;
+  fs.readFile(path.join(SITE, name), (error, body) => {
+    const type = name.endsWith(".js") ? "text/javascript" : "text/html";
+    response.writeHead(error ? 404 : 200, { "content-type": type }).end(body);
+  });
+});
+await new Promise(resolve => server.listen(PORT, "127.0.0.1", resolve));
+
+const profile = fs.mkdtempSync(path.join(os.tmpdir(), "wiped-canvas-"));
+const chromium = spawn(
+  CHROME ?? CHROME_PATH ?? "chromium",
+  ["--headless", "--no-sandbox", "--disable-gpu", "--force-prefers-reduced-motion",
+    "--window-size=900,640", "--remote-debugging-pipe", `--user-data-dir=${profile}`],
+  { stdio: ["ignore", "ignore", "ignore", "pipe", "pipe"], timeout: 180_000 },
+);
+chromium.on("close", () => {
+  fs.rmSync(profile, { recursive: true, force: true, maxRetries: 5 });
+  process.exit();
+});
+process.exitCode = 1;
+
+// Chromium's debugging protocol: JSON messages, each ending in a zero byte.
+const waiting = new Map();
+let unread = "", lastId = 0;
+chromium.stdio[4].on("data", chunk => {
+  const messages = (unread + chunk).split("\0");
+  unread = messages.pop();
+  for (const message of messages.map(JSON.parse)) waiting.get(message.id ?? message.method)?.(message);
+});
+
+const heard = key => new Promise(resolve => waiting.set(key, resolve));
+
+async function send(method, params, sessionId) {
+  chromium.stdio[3].write(JSON.stringify({ id: ++lastId, method, params, sessionId }) + "\0");
+  const { result, error } = await heard(lastId);
+  assert(!error && !result.exceptionDetails, JSON.stringify(error ?? result.exceptionDetails));
+  return result;
+}
+
+try {
+  const { targetId } = await send("Target.createTarget", { url: "about:blank" });
+  const { sessionId } = await send("Target.attachToTarget", { targetId, flatten: true });
+  const run = async expression =>
+    (await send("Runtime.evaluate", { expression, awaitPromise: true }, sessionId)).result.value;
+
+  await send("Page.enable", {}, sessionId);
+  await send("Page.addScriptToEvaluateOnNewDocument", { source: `(${addHelpers})()` }, sessionId);
+  const loaded = heard("Page.loadEventFired");
+  await send("Page.navigate", { url: `http://127.0.0.1:${PORT}/?ware=celadon&number=1` }, sessionId);
+  await loaded;
+
+  const before = await run("picture()");
+  assert(before === await run("wipe(); picture()"), "the bowl didn't come back");
+  process.exitCode = 0;
+} catch (error) {
+  console.error(error.message);
+} finally {
+  send("Browser.close");
+}
