@@ -27,6 +27,17 @@ function addHelpers() {
     }
   };
 
+  window.press = label =>
+    [...document.querySelectorAll("button")]
+      .find(button => (button.ariaLabel ?? button.textContent) === label)
+      .click();
+
+  window.windTo = seconds => {
+    const slider = document.querySelector("input[type=range]");
+    slider.value = seconds;
+    slider.dispatchEvent(new Event("input", { bubbles: true }));
+  };
+
   // The picture, once it has stayed the same for 20 frames.
   window.picture = async () => {
     let last, frames = 0;
@@ -92,8 +103,23 @@ try {
   await send("Page.navigate", { url: `http://127.0.0.1:${PORT}/?ware=celadon&number=1` }, sessionId);
   await loaded;
 
-  const before = await run("picture()");
-  assert(before === await run("wipe(); picture()"), "the bowl didn't come back");
+  const after = step => run(`${step}; picture()`);
+
+  // At each stage she must get back the very same picture, even one that was out of sight.
+  const failures = [];
+  for (const [stage, arrive, lookAway, lookBack] of [
+    ["the welcome", "", "", ""],
+    ["the search", "press('Take the magnifier')", "", ""],
+    ["a place that she had left", "press('Hint')", "press('Show all')", "press('Hint')"],
+    ["the replay", "press('My pin is on the first crack'); setTimeout(windTo, 0, 16)", "", ""],
+  ]) {
+    const before = await after(arrive);
+    await after(lookAway);
+    await after("wipe()");
+    if (await after(lookBack) !== before) failures.push(stage);
+  }
+
+  assert(failures.length === 0, `the picture didn't come back in: ${failures.join(", ")}`);
   process.exitCode = 0;
 } catch (error) {
   console.error(error.message);
