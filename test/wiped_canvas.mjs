@@ -32,7 +32,8 @@ function addHelpers() {
       .find(button => (button.ariaLabel ?? button.textContent) === label)
       .click();
 
-  window.windTo = seconds => {
+  window.windTo = async seconds => {
+    await new Promise(requestAnimationFrame);
     const slider = document.querySelector("input[type=range]");
     slider.value = seconds;
     slider.dispatchEvent(new Event("input", { bubbles: true }));
@@ -111,7 +112,7 @@ try {
     ["the welcome", "", "", ""],
     ["the search", "press('Take the magnifier')", "", ""],
     ["a place that she had left", "press('Hint')", "press('Show all')", "press('Hint')"],
-    ["the replay", "press('My pin is on the first crack'); setTimeout(windTo, 0, 16)", "", ""],
+    ["the replay", "press('My pin is on the first crack'); windTo(16)", "", ""],
   ]) {
     const before = await after(arrive);
     await after(lookAway);

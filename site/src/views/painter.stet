@@ -11,13 +11,23 @@ import ../state/replay
 // More pixels than this would cost many more tiles, for no gain that can be seen.
 const most_density = 2.0
 
+// A browser may wipe every canvas, tiles and all, as it does when its GPU restarts.
+var was_wiped = false
+
 // Each bowl gets a canvas of its own, and so tiles of its own.
 pub fn keep_painted(canvas: HTMLCanvasElement) {
   pen = canvas.get_context("2d") else return
   bowl = kiln.cooled else return
   var painted = Tiles(bowl.value), shown: Scene? = none
+  canvas.on_contextrestored(_ => @was_wiped = true)
   loop {
     _ = await Window.next_frame()
+    if @was_wiped {
+      @was_wiped = false
+      painted = Tiles(bowl.value)
+      shown = none
+    }
+
     lens.resize(F64(canvas.client_width), F64(canvas.client_height))
     wanted = current_scene()
     if shown == wanted and not painted.is_behind() { continue }
