@@ -134,3 +134,25 @@ test "whatever gesture was under way on the last bowl, the next one starts with 
   expect text_of(tab, ".note h2") == "Older!"
   expect (lens_center(tab) - start.point(crackle).place()).length() < 0.01
 }
+
+test "a double tap that closes the shelf doesn't choose the crack behind it" {
+  set_time_limit(120s)
+  (tab, crackle, hand) = (start_search(width: 1280), first_bowl(), each(Hand.mouse, Hand.finger))
+  tab.click("Other bowls")
+  wait(1s)
+  (button, canvas) = (tab.bounding_box("Keep this one"), tab.bounding_box(glass()))
+  behind = vec2(button.x + button.width / 2.0 - canvas.x, button.y + button.height / 2.0 - canvas.y)
+  tab.click("Keep this one")
+  wait(1s)
+  drag(tab, pixel_of(tab, crackle, next_older(crackle, starting_spot(crackle).rank)), behind)
+
+  tab.click("Other bowls")
+  wait(1s)
+  tab.click("Keep this one")
+  wait(250ms)
+  tap_with(tab, hand, behind)
+  expect text_of(tab, ".note h2") == "Among the finest cracks"
+  wait(1s)
+  tap_with(tab, hand, behind)
+  expect text_of(tab, ".note h2") == "Older!"
+}
