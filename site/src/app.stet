@@ -5,6 +5,7 @@ import widgets/tooltips
 import ./rules/crackle { Crackle }
 import ./rules/glaze { Glaze }
 import ./state/game
+import ./state/hands
 import ./state/kiln
 import ./state/pings
 import ./state/replay
@@ -36,7 +37,14 @@ view Page() {
         </div>
       }
     </div>
-    if @is_choosing { <Shelf on.close={@is_choosing = false}/> }
+    if @is_choosing {
+      <Shelf
+        on.close={
+          @is_choosing = false
+          hands.ignore_second_tap()
+        }
+      />
+    }
     <toasts.ToastList/>
     <tooltips.Tooltips/>
   </main>

@@ -30,6 +30,13 @@ pub fn let_go() {
   @aim = :nowhere
 }
 
+// When a tap takes away what lay over the bowl, the second tap of a pair would fall on a crack.
+pub action ignore_second_tap() {
+  restart if running
+
+  await sleep(400ms)
+}
+
 pub fn press(event: PointerEvent) {
   if event.button == 0 { @pointers.press(event) }
 }
@@ -50,7 +57,7 @@ pub fn lift(event: PointerEvent) {
   }
 
   // The first tap of two may set the lens gliding, so the second would fall on another crack.
-  if @taps.is_double(event) { return }
+  if @taps.is_double(event) or ignore_second_tap.running { return }
   reach = if event.touch { finger_reach } else { mouse_reach }
   if game.spot_at(vec2(event.x, event.y), reach) is some(spot) { game.choose(spot) }
 }
