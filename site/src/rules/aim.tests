@@ -1,4 +1,5 @@
 import vectors { vec2 }
+import ./bowl { cool }
 import ./samples { square_dish }
 
 test "a tap finds the nearest crack, or none in the middle of a cell" {
@@ -15,4 +16,18 @@ test "a doubtful tap isn't taken for a younger crack, but a clear one is" {
 test "a tap on the very point of a junction is for the crack that runs through" {
   expect spot_near(square_dish(), 3, vec2(10.0, 9.8), 1.0) == Spot { rank: 0, step: 10 }
   expect spot_near(square_dish(), 3, vec2(10.0, 0.2), 1.0) == Spot { rank: 1, step: 0 }
+}
+
+// The reaches are a mouse's at the closest zoom, at the start, and at the widest.
+test "at any zoom, a tap on the older crack at a junction is never taken for a younger one" {
+  set_time_limit(120s)
+  (crackle, reach) = (cool(:celadon, 1).crackle, each(0.4, 1.6, 14.0))
+  for held in 1..crackle.cracks.size by 20 {
+    for anchor in [crackle.cracks[held].start, crackle.cracks[held].end] {
+      :crack(older) = anchor.wall else continue
+      for point in crackle.cracks[older].path[anchor.step - 2..=anchor.step + 2] {
+        expect spot_near(crackle, held, point.place(), reach) is some(spot) and spot.rank <= older
+      }
+    }
+  }
 }
