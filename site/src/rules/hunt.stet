@@ -56,7 +56,7 @@ pub fn Hunt.choose(edit self, crackle: Crackle, spot: Spot) {
         or (steps_left < spot.step and own.end.wall == :rim))
   }
 
-  // The second half of a double click shouldn't take away the news of the first.
+  // Choosing the same spot twice, as with Enter, shouldn't take away the news of the first time.
   if spot == @trail.pin and @latest is :went_older(_) { return }
   @latest = match @trail.follow(crackle, spot) {
     :same => if is_at_rim(crackle, spot) { :reached_rim } else { :went_along }

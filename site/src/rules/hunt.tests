@@ -10,7 +10,7 @@ test "a crack that's misread twice, or asked about twice, counts once" {
   expect (hunt.misread.size, hunt.hinted.size, hunt.junction_count()) == (1, 1, 0)
 }
 
-test "a double click on an older crack is one step" {
+test "choosing the same spot of an older crack twice is one step" {
   var hunt = Hunt(Spot { rank: 2, step: 2 })
   for _ in 0..2 { hunt.choose(square_dish(), Spot { rank: 1, step: 7 }) }
   expect hunt.latest == :went_older(Spot { rank: 1, step: 5 }) and hunt.junction_count() == 1
