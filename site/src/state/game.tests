@@ -95,6 +95,7 @@ test "after a reload, the lens is on her pin and the keys are on the bowl" {
   tab.reload()
   wait(4s)
   expect (lens_center(tab) - far.point(crackle).place()).length() < 0.01
+  expect text_of(tab, ".magnification") == "×13.2"
   expect color_of(tab, crackle, far) == red and tab.is_focused(glass())
 
   // Another tab has the bowl unmarked.
