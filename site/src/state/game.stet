@@ -58,8 +58,11 @@ task take_up_search {
   if diary.moves_made is some(made) and made.has(:pick) {
     replay.wind_to(timeline.seconds_long)
   } else {
-    lens.drop_onto(current.trail.pin.point(bowl.crackle).place())
     Window.focus("glass")
+
+    // How close the lens drops depends on the canvas, which may have only just appeared.
+    await until lens.is_measured
+    lens.drop_onto(current.trail.pin.point(bowl.crackle).place())
   }
 }
 

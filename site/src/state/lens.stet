@@ -10,6 +10,7 @@ const reading_scale = 10.0
 
 var bowl_radius = 300.0
 pub var frame = Frame { width: 800.0, height: 800.0 }
+pub var is_measured = false
 pub var sight = Camera.whole(300.0)
 
 // From 0, where the magnifier is put away, to 1, where it's over the bowl.
@@ -23,6 +24,7 @@ pub live magnification = Camera.whole(@bowl_radius).span / @sight.span
 
 pub fn resize(width: F64, height: F64) {
   @frame = Frame { width: max(1.0, width), height: max(1.0, height) }
+  @is_measured = true
 }
 
 pub fn covers(pixel: Vector) -> Bool { (pixel - @frame.middle()).length() <= @frame.lens_radius() }
@@ -34,6 +36,7 @@ pub fn reset(radius: F64) {
   @bowl_radius = radius
   @sight = Camera.whole(radius)
   @presence = 0.0
+  @is_measured = false
 }
 
 pub fn follow(motion: Motion) {
