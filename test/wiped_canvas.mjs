@@ -8,7 +8,7 @@ import http from "node:http";
 import os from "node:os";
 import path from "node:path";
 
-const { SITE, PORT, CHROME, CHROME_PATH } = process.env;
+const { SITE, CHROME, CHROME_PATH } = process.env;
 
 // This function runs in the page, before the page's own script.
 function addHelpers() {
@@ -59,11 +59,11 @@ const server = http.createServer((request, response) => {
     response.writeHead(error ? 404 : 200, { "content-type": type }).end(body);
   });
 });
-await new Promise(resolve => server.listen(PORT, "127.0.0.1", resolve));
+await new Promise(resolve => server.listen(0, "127.0.0.1", resolve));
 
 const profile = fs.mkdtempSync(path.join(os.tmpdir(), "wiped-canvas-"));
 const chromium = spawn(
-  CHROME ?? CHROME_PATH ?? "chromium",
+  CHROME || CHROME_PATH || "chromium",
   ["--headless", "--no-sandbox", "--disable-gpu", "--force-prefers-reduced-motion",
     "--window-size=900,640", "--remote-debugging-pipe", `--user-data-dir=${profile}`],
   { stdio: ["ignore", "ignore", "ignore", "pipe", "pipe"], timeout: 180_000 },
@@ -101,7 +101,8 @@ try {
   await send("Page.enable", {}, sessionId);
   await send("Page.addScriptToEvaluateOnNewDocument", { source: `(${addHelpers})()` }, sessionId);
   const loaded = heard("Page.loadEventFired");
-  await send("Page.navigate", { url: `http://127.0.0.1:${PORT}/?ware=celadon&number=1` }, sessionId);
+  const url = `http://127.0.0.1:${server.address().port}/?ware=celadon&number=1`;
+  await send("Page.navigate", { url }, sessionId);
   await loaded;
 
   const after = step => run(`${step}; picture()`);
