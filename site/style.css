@@ -65,7 +65,7 @@ h2 { font: 1.4rem / 1.25 var(--font-heading); }
 .score dd { margin: 0; font: 1.6rem var(--font-heading); }
 
 .pair { display: flex; gap: 0.5rem; }
-.pair button { flex-grow: 1; }
+.pair button { flex-grow: 1; padding-inline: 0.4rem; }
 .reminders { display: grid; flex: 1; align-content: center; gap: 1rem; }
 .panel .goal { margin-top: auto; text-align: center; }
 .aside { color: var(--faded); font-size: 0.8rem; }

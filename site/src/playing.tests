@@ -1,4 +1,4 @@
-// Helpers for playing bowl 1 in a page test.
+// Helpers for playing a bowl in a page test. It's celadon no. 1, unless the test names another.
 import test_tabs { BrowserTab, TestColor, css, open_tab, wait }
 import vectors { vec2 }
 import ./rules/bowl { cool }
@@ -16,16 +16,16 @@ pub fn glass() -> Text { css("#glass") }
 pub fn first_bowl() -> Crackle { cool(:celadon, 1).crackle }
 
 // A small window and few frames keep the tests quick, since their canvas is drawn in software.
-pub fn open_bowl(width: Int = 900, height: Int = 640) -> BrowserTab {
-  tab = open_tab("/?ware=celadon&number=1")
+pub fn open_bowl(width: Int = 900, height: Int = 640, number: Int = 1) -> BrowserTab {
+  tab = open_tab("/?ware=celadon&number={number}")
   tab.resize(width, height)
   tab.set_frame_rate(4)
   wait(1s)
   tab
 }
 
-pub fn start_search(width: Int = 900, height: Int = 640) -> BrowserTab {
-  tab = open_bowl(width: width, height: height)
+pub fn start_search(width: Int = 900, height: Int = 640, number: Int = 1) -> BrowserTab {
+  tab = open_bowl(width: width, height: height, number: number)
   tab.click("Take the magnifier")
   wait(3s)
   tab
@@ -33,9 +33,14 @@ pub fn start_search(width: Int = 900, height: Int = 640) -> BrowserTab {
 
 pub fn text_of(tab: BrowserTab, selector: Str) -> Text { tab.texts(css(selector)).join("|") }
 
-// The news, the score, and where the plan shows her thread and her pin.
+// The news, the score, her thread and her pin.
 pub fn progress(tab: BrowserTab) -> Text {
-  var lines = text_of(tab, ".note h2, .score dd")
+  text_of(tab, ".note h2, .score dd") + thread_and_pin(tab)
+}
+
+// Where the plan shows them.
+pub fn thread_and_pin(tab: BrowserTab) -> Text {
+  var lines = ""
   for leg in 1..=tab.count(css(".plan polyline")) {
     lines.add("|{tab.attribute(css(".plan polyline:nth-of-type({leg})"), "points") else ""}")
   }
@@ -45,6 +50,11 @@ pub fn progress(tab: BrowserTab) -> Text {
   }
 
   lines
+}
+
+pub fn is_pin_at(tab: BrowserTab, crackle: Crackle, spot: Spot) -> Bool {
+  place = spot.point(crackle).place()
+  thread_and_pin(tab).ends_with("|{place.x}|{place.y}")
 }
 
 pub fn lens_number(tab: BrowserTab, name: Str) -> F64 {
@@ -110,4 +120,20 @@ pub fn next_older(crackle: Crackle, rank: Int) -> Spot {
   }
 
   panic("only the first crack has no older one")
+}
+
+// A spot two steps past the junction of two cracks, on the second. They're numbered from 1, as the
+// verdict shows them.
+pub fn spot_past(crackle: Crackle, from: Int, to: Int) -> Spot {
+  (held, next) = (crackle.cracks[from - 1], crackle.cracks[to - 1])
+  step = next.path.find_where(point => held.path.has(point)) else panic("the two don't meet")
+  Spot { rank: to - 1, step: step + if step < next.path.size / 2 { 2 } else { -2 } }
+}
+
+// From the first of these cracks, taps each of the others in turn.
+pub fn tap_along(tab: BrowserTab, crackle: Crackle, numbers: [Int]) {
+  for i in 1..numbers.size {
+    click_spot(tab, crackle, spot_past(crackle, numbers[i - 1], numbers[i]))
+    wait(1s)
+  }
 }

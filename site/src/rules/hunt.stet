@@ -14,6 +14,7 @@ pub type Event =
   | chose_apart(spot: Spot)
   | leapt
   | took_hint
+  | stepped_back
 
 pub type Hunt {
   pub readonly trail: Trail,
@@ -21,7 +22,12 @@ pub type Hunt {
   // These hold ranks, so that a crack counts once however often it's clicked or asked about.
   pub readonly misread: Set<Int> = Set(),
   pub readonly hinted: Set<Int> = Set(),
+  // Her thread and pin as they were just before each junction or leap that she hasn't taken back.
+  pub readonly earlier: List<Trail> = [],
 }
+  // There's a step back for every junction, so she can always get back to her thread's start.
+  claim @trail.legs.size - 1 <= @earlier.size
+  claim every i, trail in @earlier { trail.legs.size - 1 <= i }
 
 pub fn Hunt.new(start: Spot) -> Hunt { Hunt { trail: Trail(start) } }
 
@@ -39,6 +45,7 @@ pub fn Hunt.choose(edit self, crackle: Crackle, spot: Spot) {
   claim if spot.rank == held or is_way_back { @trail.pin == spot } else { @trail == old @trail }
   claim @junction_count() == old @junction_count() + if is_way_back { 1 } else { 0 }
   claim if is_way_back { @latest is :went_older(_) }
+  claim @earlier == if is_way_back { old @earlier + [old @trail] } else { old @earlier }
 
   // The misreadings are just the cracks that she has chosen and that stop against her own.
   spec is_misread = crackle.cracks[spot.rank].ends_on(:crack(held))
@@ -58,7 +65,10 @@ pub fn Hunt.choose(edit self, crackle: Crackle, spot: Spot) {
 
   // Choosing the same spot twice, as with Enter, shouldn't take away the news of the first time.
   if spot == @trail.pin and @latest is :went_older(_) { return }
-  @latest = match @trail.follow(crackle, spot) {
+  before = copy @trail
+  reading = @trail.follow(crackle, spot)
+  if @trail.legs.size > before.legs.size { @earlier.push(before) }
+  @latest = match reading {
     :same => if is_at_rim(crackle, spot) { :reached_rim } else { :went_along }
     :older(junction) => :went_older(junction)
     :younger(junction) => {
@@ -78,12 +88,36 @@ fn is_at_rim(crackle: Crackle, spot: Spot) -> Bool {
 
 // Gives up the thread, and starts another on the unconnected crack that she has just chosen.
 pub fn Hunt.leap(edit self) {
+  claim if (old @latest) is :chose_apart(spot) {
+    @trail == Trail(spot) and @earlier == old @earlier + [old @trail]
+  } else {
+    identical(self, old self)
+  }
+
   :chose_apart(spot) = @latest else return
-  @trail = Trail(spot)
+  @earlier.push(replace(edit @trail, Trail(spot)))
   @latest = :leapt
 }
 
+pub fn Hunt.can_step_back(self) -> Bool { not @earlier.is_empty() }
+
+// Takes back her latest junction or leap.
+pub fn Hunt.step_back(edit self) {
+  claim if old @can_step_back() {
+    old @earlier == @earlier + [@trail]
+  } else {
+    identical(self, old self)
+  }
+
+  claim identical(@misread, old @misread) and identical(@hinted, old @hinted)
+
+  @trail = @earlier.pop() else return
+  @latest = :stepped_back
+}
+
 pub fn Hunt.take_hint(edit self) {
+  claim @trail == old @trail and @earlier == old @earlier
+
   @hinted.add(@trail.pin.rank)
   @latest = :took_hint
 }

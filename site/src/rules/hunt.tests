@@ -42,3 +42,12 @@ test "a leap starts a new thread, but only on a crack that's apart" {
   hunt.leap()
   expect hunt.trail == Trail(Spot { rank: 0, step: 3 }) and hunt.misread.is_empty()
 }
+
+test "a step back gives her the pin and thread that she had after going along her crack" {
+  var hunt = Hunt(Spot { rank: 2, step: 4 })
+  for step in [9, 7] { hunt.choose(square_dish(), Spot { rank: 2, step }) }
+  for step in [8, 2] { hunt.choose(square_dish(), Spot { rank: 1, step }) }
+  hunt.step_back()
+  expect hunt.trail.pin == Spot { rank: 2, step: 7 } and not hunt.can_step_back()
+  expect hunt.trail.legs.map(leg => (leg.rank, leg.from, leg.to)) == [(2, 4, 9)]
+}

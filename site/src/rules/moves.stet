@@ -4,7 +4,7 @@ import ./crackle { Crackle }
 import ./hunt { Hunt }
 import ./trail { Spot }
 
-pub type Move = choose(rank: Int, step: Int) | leap | take_hint | pick
+pub type Move = choose(rank: Int, step: Int) | leap | take_hint | pick | step_back
 pub Move is Json
 
 pub fn hunt_after(crackle: Crackle, start: Spot, moves: [Move]) -> Hunt {
@@ -14,6 +14,7 @@ pub fn hunt_after(crackle: Crackle, start: Spot, moves: [Move]) -> Hunt {
   var hunt = Hunt(start)
   for move in moves {
     invariant hunt.trail.pin.is_on(crackle)
+    invariant every trail in hunt.earlier { trail.pin.is_on(crackle) }
     invariant if hunt.latest is :chose_apart(spot) { spot.is_on(crackle) }
 
     match move {
@@ -24,6 +25,7 @@ pub fn hunt_after(crackle: Crackle, start: Spot, moves: [Move]) -> Hunt {
       }
       :leap => hunt.leap()
       :take_hint => hunt.take_hint()
+      :step_back => hunt.step_back()
       :pick => break
     }
   }

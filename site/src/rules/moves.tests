@@ -13,3 +13,36 @@ test "nothing after her pick changes her search" (later: List<Move>) {
   expect hunt_after(square_dish(), start, made + [:pick] + later)
     == hunt_after(square_dish(), start, made)
 }
+
+// A generated Move would nearly always miss the dish, and these seldom do.
+type Deed = tap(rank: u8, step: u8) | leap | take_hint | step_back
+
+fn move_for(deed: Deed) -> Move {
+  match deed {
+    :tap(rank, step) => :choose(Int(rank % 4), Int(step % 11))
+    :leap => :leap
+    :take_hint => :take_hint
+    :step_back => :step_back
+  }
+}
+
+test "stepping back is as if she had stopped just before her last junction or leap" (
+  deeds: List<Deed>,
+) {
+  dish = square_dish()
+  var made = List<Move>(), stops = List<Int>()
+  for move in deeds.map(move_for) {
+    before = hunt_after(dish, start, made)
+    made.push(move)
+    after = hunt_after(dish, start, made)
+    if move == :step_back {
+      stop = stops.pop() else made.size - 1
+      expect after.trail == hunt_after(dish, start, made[..stop]).trail
+      expect after.misread == before.misread and after.hinted == before.hinted
+    } else if after.trail.pin.rank != before.trail.pin.rank {
+      stops.push(made.size - 1)
+    }
+
+    expect after.can_step_back() == (stops.size > 0)
+  }
+}

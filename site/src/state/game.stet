@@ -85,7 +85,7 @@ pub fn choose(spot: Spot) {
   if current.trail.pin == spot { lens.keep_in_view(spot.point(bowl.crackle).place()) }
   if current.junction_count() > junctions_before {
     spread_ripple()
-    pings.step_back(current.junction_count())
+    pings.junction(current.junction_count())
   }
 }
 
@@ -97,6 +97,13 @@ action spread_ripple() {
 }
 
 pub fn leap() { diary.record(:leap) }
+
+pub fn step_back() {
+  bowl = kiln.cooled else return
+  diary.record(:step_back)
+  current = @search else return
+  lens.center_on(current.trail.pin.point(bowl.crackle).place())
+}
 
 pub fn take_hint() {
   bowl = kiln.cooled else return

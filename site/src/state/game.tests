@@ -8,7 +8,7 @@ import ../rules/crackle { Crackle }
 
 with test_tabs
 
-type Deed = step_back | go_along | misread | tap_afar | leap | take_hint
+type Deed = go_older | go_along | misread | tap_afar | leap | take_hint
 type Absence = reload | other_bowl | fragment
 
 // Does each deed once, in any order.
@@ -17,7 +17,7 @@ fn wander(tab: BrowserTab, crackle: Crackle, edit rng: Rng) {
   rng.shuffle(edit deeds)
   for deed in deeds {
     match deed {
-      :step_back => {
+      :go_older => {
         older = next_older(crackle, held)
         click_spot(tab, crackle, older)
         held = older.rank

@@ -68,6 +68,13 @@ pub fn stop_aiming() { @aim = :nowhere }
 
 pub fn turn_wheel(event: PointerEvent) { lens.follow(gestures.wheel(event, always_zooms: true)) }
 
+// For a button that keeps the focus: a key that pans or zooms goes to the bowl all the same.
+pub fn pass_on_key(event: KeyEvent) {
+  if gestures.key(event, lens.frame.width, lens.frame.height) is none { return }
+  Window.focus("glass")
+  press_key(event)
+}
+
 pub fn press_key(event: KeyEvent) {
   if gestures.key(event, lens.frame.width, lens.frame.height) is some(motion) {
     event.prevent_default()

@@ -62,11 +62,11 @@ pub fn put_away() {
 
 pub fn take_in(places: [Vector]) { glide(Camera.around(places, @reading_span), 900ms) }
 
+pub fn center_on(place: Vector) { glide(Camera { ..@sight, center: place }, 700ms) }
+
 // Brings a place to the middle if it's near the lens's edge, so that she can tap her way along.
 pub fn keep_in_view(place: Vector) {
-  if (place - @sight.center).length() > 0.25 * @sight.span {
-    glide(Camera { ..@sight, center: place }, 700ms)
-  }
+  if (place - @sight.center).length() > 0.25 * @sight.span { center_on(place) }
 }
 
 action glide(goal: Camera, time: Duration) {

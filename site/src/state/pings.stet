@@ -19,7 +19,7 @@ pub fn crack(rank: Int) {
   )
 }
 
-pub fn step_back(junction_count: Int) {
+pub fn junction(junction_count: Int) {
   ping(1320.0 * 0.891.powi(min(junction_count, 14)), 0.08, 0.9)
 }
 

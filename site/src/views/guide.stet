@@ -2,6 +2,7 @@
 import icons { Icon }
 import ../rules/hunt { Event, Hunt }
 import ../state/game
+import ../state/hands
 import ./welcome { Lesson }
 
 table headline(latest: Event) -> Str {
@@ -13,6 +14,7 @@ table headline(latest: Event) -> Str {
   :chose_apart(_)      => "That one doesn’t meet yours"
   :leapt               => "A new thread"
   :took_hint           => "Here is your whole crack"
+  :stepped_back        => "A step back"
 }
 
 table advice(latest: Event) -> Str {
@@ -24,6 +26,7 @@ table advice(latest: Event) -> Str {
   :chose_apart(_)      => "No junction joins the two, so your pin stays put."
   :leapt               => "Follow this crack to its ends, and see what stops it."
   :took_hint           => "Look inside the two blue rings. Any crack that stops it there is older."
+  :stepped_back        => "Your thread and your pin are as they were. Take another look at the Ts."
 }
 
 pub view Guide(search: Hunt) {
@@ -48,6 +51,17 @@ pub view Guide(search: Hunt) {
     </div>
     <Score search={search}/>
     <div class="pair">
+      // It keeps the focus while it can, so that Enter repeats it.
+      <button
+        disabled={not search.can_step_back()}
+        on.click={
+          game.step_back()
+          if game.search?.can_step_back() != true { return_keys() }
+        }
+        on.keydown={hands.pass_on_key(event)}
+      >
+        <Icon name={icons.undo_2}/>"Step back"
+      </button>
       <button
         on.click={
           game.return_to_pin()

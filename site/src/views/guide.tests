@@ -1,0 +1,55 @@
+// These play celadon no. 4242, where she starts on crack 1,717. That ends on 1,494 and 521, and
+// 2,793 ends on it.
+import test_tabs { wait }
+import ../playing {
+  click_spot, glass, is_pin_at, lens_center, spot_past, start_search, tap_along, text_of,
+  thread_and_pin,
+}
+import ../rules/bowl { cool }
+import ../rules/route { starting_spot }
+import ../rules/trail { Spot }
+
+with test_tabs
+
+test "guided, a step back keeps her misreadings and hints, and undoes a new thread" {
+  set_time_limit(240s)
+  (tab, crackle) = (start_search(number: 4242), cool(:celadon, 4242).crackle)
+  start = starting_spot(crackle)
+  expect tab.is_disabled("Step back")
+  tap_along(tab, crackle, [1717, 2793])
+  expect text_of(tab, ".note h2, .score dd") == "That one is younger|0|1|0"
+  expect is_pin_at(tab, crackle, start) and tab.is_disabled("Step back")
+  tap_along(tab, crackle, [1717, 521])
+  tab.click("Hint")
+  tab.click("Step back")
+  wait(1s)
+  expect text_of(tab, ".note h2, .score dd") == "A step back|0|1|1"
+  expect is_pin_at(tab, crackle, start) and tab.is_disabled("Step back")
+
+  tap_along(tab, crackle, [1717, 1494, 76])
+  (before, pin) = (thread_and_pin(tab), spot_past(crackle, 1494, 76))
+  click_spot(tab, crackle, Spot { rank: 0, step: 100 })
+  tab.click("Start a new thread there")
+  expect text_of(tab, ".score dd") == "0|1|1"
+  tab.click("Step back")
+  wait(1s)
+  expect text_of(tab, ".score dd") == "2|1|1" and thread_and_pin(tab) == before
+  expect (lens_center(tab) - pin.point(crackle).place()).length() < 0.01
+}
+
+test "Enter repeats a step back, and the arrow keys go on panning" {
+  set_time_limit(120s)
+  (tab, crackle) = (start_search(number: 4242), cool(:celadon, 4242).crackle)
+  tap_along(tab, crackle, [1717, 1494, 76, 18])
+  tab.click("Step back")
+  wait(1s)
+  before = lens_center(tab)
+  tab.press("right")
+  expect lens_center(tab).x > before.x + 1.0 and tab.is_focused(glass())
+
+  tab.press_in("Step back", "enter")
+  tab.press("enter")
+  expect tab.is_focused(glass())
+  tab.press("enter")
+  expect text_of(tab, ".note h2, .score dd") == "A step back|0|0|0"
+}
