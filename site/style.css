@@ -45,6 +45,8 @@ h1 { font-size: 2rem; font-weight: 400; white-space: nowrap; }
 h2 { font: 1.4rem / 1.25 var(--font-heading); }
 
 .panel .welcome { justify-content: safe center; gap: 1.75rem; }
+.choice { display: grid; gap: 0.5rem; }
+.choice button { min-height: 2.75rem; }
 .lede { font: 1.3rem / 1.45 var(--font-heading); }
 
 .lesson { display: flex; align-items: center; gap: 1rem; }

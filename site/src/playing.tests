@@ -31,6 +31,16 @@ pub fn start_search(width: Int = 900, height: Int = 640, number: Int = 1) -> Bro
   tab
 }
 
+// Here she starts on crack 1,717, which ends on 1,494 and 521, and 2,793 ends on it.
+pub fn bowl_4242() -> Crackle { cool(:celadon, 4242).crackle }
+
+pub fn search_4242_by_eye(width: Int = 900, height: Int = 640) -> BrowserTab {
+  tab = open_bowl(width: width, height: height, number: 4242)
+  tab.click("Search by eye")
+  wait(3s)
+  tab
+}
+
 pub fn text_of(tab: BrowserTab, selector: Str) -> Text { tab.texts(css(selector)).join("|") }
 
 // The news, the score, her thread and her pin.

@@ -1,6 +1,6 @@
 // One search for the first crack: the thread so far, the score, and what happened last.
 import ./crackle { Crackle }
-import ./trail { Spot, Trail }
+import ./trail { Kind, Spot, Trail }
 
 // Within this many steps of a crack's tip, she has followed it to its end.
 const near_tip = 4
@@ -10,6 +10,7 @@ pub type Event =
   | went_along
   | reached_rim
   | went_older(junction: Spot)
+  | crossed
   | chose_younger(spot: Spot, junction: Spot)
   | chose_apart(spot: Spot)
   | leapt
@@ -27,9 +28,19 @@ pub type Hunt {
 }
   // There's a step back for every junction, so she can always get back to her thread's start.
   claim @trail.legs.size - 1 <= @earlier.size
-  claim every i, trail in @earlier { trail.legs.size - 1 <= i }
+  claim every i, trail in @earlier { trail.legs.size - 1 <= i and trail.kind == @trail.kind }
+  // By eye, there's no news and no count that could tell her a crack's age, or where it ends.
+  claim if @trail.kind == :by_eye {
+    @latest is :dropped | :went_along | :crossed | :chose_apart(_) | :leapt | :stepped_back
+      and @misread.is_empty()
+      and @hinted.is_empty()
+  }
 
-pub fn Hunt.new(start: Spot) -> Hunt { Hunt { trail: Trail(start) } }
+pub fn Hunt.new(start: Spot, kind: Kind = :guided) -> Hunt {
+  Hunt { trail: Trail(start, kind: kind) }
+}
+
+pub fn Hunt.is_by_eye(self) -> Bool { @trail.kind == :by_eye }
 
 pub fn Hunt.junction_count(self) -> Int { @trail.legs.size - 1 }
 
@@ -39,16 +50,24 @@ pub fn Hunt.choose(edit self, crackle: Crackle, spot: Spot) {
   // She's never marked wrong for a crack that isn't younger than her own.
   claim if spot.rank <= old @trail.pin.rank { identical(@misread, old @misread) }
 
-  // A tap on her own crack, or on one that hers ends on, moves her pin there. No other tap does.
+  // A tap on her own crack, or on one that hers ends on, moves her pin there. By eye, so does a tap
+  // on one that ends on hers. No other tap does.
   spec held = old @trail.pin.rank
   spec is_way_back = crackle.cracks[held].ends_on(:crack(spot.rank))
-  claim if spot.rank == held or is_way_back { @trail.pin == spot } else { @trail == old @trail }
-  claim @junction_count() == old @junction_count() + if is_way_back { 1 } else { 0 }
-  claim if is_way_back { @latest is :went_older(_) }
-  claim @earlier == if is_way_back { old @earlier + [old @trail] } else { old @earlier }
+  spec is_younger = crackle.cracks[spot.rank].ends_on(:crack(held))
+  spec is_crossing = is_way_back or (is_younger and old @is_by_eye())
+  claim @trail.kind == old @trail.kind
+  claim if spot.rank == held or is_crossing { @trail.pin == spot } else { @trail == old @trail }
+  claim @junction_count() == old @junction_count() + if is_crossing { 1 } else { 0 }
+  claim @earlier == if is_crossing { old @earlier + [old @trail] } else { old @earlier }
 
-  // The misreadings are just the cracks that she has chosen and that stop against her own.
-  spec is_misread = crackle.cracks[spot.rank].ends_on(:crack(held))
+  // By eye, the news is the same whichever of the two is older.
+  claim if is_crossing {
+    if @is_by_eye() { @latest == :crossed } else { @latest is :went_older(_) }
+  }
+
+  // Guided, the misreadings are just the cracks that she has chosen and that stop against her own.
+  spec is_misread = is_younger and not old @is_by_eye()
   claim (@latest is :chose_younger(_, _)) == is_misread
   claim every rank: Int {
     @misread.has(rank) == ((old @misread).has(rank) or (is_misread and rank == spot.rank))
@@ -64,12 +83,14 @@ pub fn Hunt.choose(edit self, crackle: Crackle, spot: Spot) {
   }
 
   // Choosing the same spot twice, as with Enter, shouldn't take away the news of the first time.
-  if spot == @trail.pin and @latest is :went_older(_) { return }
+  if spot == @trail.pin and @latest is :went_older(_) | :crossed { return }
   before = copy @trail
   reading = @trail.follow(crackle, spot)
   if @trail.legs.size > before.legs.size { @earlier.push(before) }
   @latest = match reading {
-    :same => if is_at_rim(crackle, spot) { :reached_rim } else { :went_along }
+    :same if not @is_by_eye() and is_at_rim(crackle, spot) => :reached_rim
+    :same => :went_along
+    :older(_) | :younger(_) if @is_by_eye() => :crossed
     :older(junction) => :went_older(junction)
     :younger(junction) => {
       @misread.add(spot.rank)
@@ -89,13 +110,14 @@ fn is_at_rim(crackle: Crackle, spot: Spot) -> Bool {
 // Gives up the thread, and starts another on the unconnected crack that she has just chosen.
 pub fn Hunt.leap(edit self) {
   claim if (old @latest) is :chose_apart(spot) {
-    @trail == Trail(spot) and @earlier == old @earlier + [old @trail]
+    @trail == Trail(spot, kind: old @trail.kind) and @earlier == old @earlier + [old @trail]
   } else {
     identical(self, old self)
   }
 
   :chose_apart(spot) = @latest else return
-  @earlier.push(replace(edit @trail, Trail(spot)))
+  fresh = Trail(spot, kind: @trail.kind)
+  @earlier.push(replace(edit @trail, fresh))
   @latest = :leapt
 }
 
@@ -118,6 +140,7 @@ pub fn Hunt.step_back(edit self) {
 pub fn Hunt.take_hint(edit self) {
   claim @trail == old @trail and @earlier == old @earlier
 
+  if @is_by_eye() { return }
   @hinted.add(@trail.pin.rank)
   @latest = :took_hint
 }

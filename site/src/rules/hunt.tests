@@ -51,3 +51,19 @@ test "a step back gives her the pin and thread that she had after going along he
   expect hunt.trail.pin == Spot { rank: 2, step: 7 } and not hunt.can_step_back()
   expect hunt.trail.legs.map(leg => (leg.rank, leg.from, leg.to)) == [(2, 4, 9)]
 }
+
+test "by eye, a younger crack is the same news as an older one, even if it's chosen twice" {
+  var hunt = Hunt(Spot { rank: 2, step: 2 }, kind: :by_eye)
+  spot = Spot { rank: each(1, 3), step: 1 }
+  for _ in 0..2 { hunt.choose(square_dish(), spot) }
+  expect hunt.latest == :crossed and hunt.trail.pin == spot and hunt.junction_count() == 1
+}
+
+test "by eye, she's told nothing of the rim and gets no hint, even on a new thread" {
+  var hunt = Hunt(Spot { rank: 3, step: 2 }, kind: :by_eye)
+  hunt.choose(square_dish(), Spot { rank: 1, step: 5 })
+  hunt.leap()
+  hunt.choose(square_dish(), Spot { rank: 1, step: 1 })
+  hunt.take_hint()
+  expect hunt.latest == :went_along and hunt.hinted.is_empty()
+}

@@ -2,16 +2,19 @@
 import json { Json }
 import ./crackle { Crackle }
 import ./hunt { Hunt }
-import ./trail { Spot }
+import ./trail { Kind, Spot }
 
-pub type Move = choose(rank: Int, step: Int) | leap | take_hint | pick | step_back
+// A search by eye begins with `go_by_eye`. Any other is guided, as all were before there was a
+// choice.
+pub type Move = choose(rank: Int, step: Int) | leap | take_hint | pick | step_back | go_by_eye
 pub Move is Json
 
 pub fn hunt_after(crackle: Crackle, start: Spot, moves: [Move]) -> Hunt {
   require start.is_on(crackle)
   claim result.trail.pin.is_on(crackle)
 
-  var hunt = Hunt(start)
+  kind: Kind = if moves.first() == :go_by_eye { :by_eye } else { :guided }
+  var hunt = Hunt(start, kind: kind)
   for move in moves {
     invariant hunt.trail.pin.is_on(crackle)
     invariant every trail in hunt.earlier { trail.pin.is_on(crackle) }
@@ -26,6 +29,7 @@ pub fn hunt_after(crackle: Crackle, start: Spot, moves: [Move]) -> Hunt {
       :leap => hunt.leap()
       :take_hint => hunt.take_hint()
       :step_back => hunt.step_back()
+      :go_by_eye => {}
       :pick => break
     }
   }

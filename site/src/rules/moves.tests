@@ -28,9 +28,11 @@ fn move_for(deed: Deed) -> Move {
 
 test "stepping back is as if she had stopped just before her last junction or leap" (
   deeds: List<Deed>,
+  is_by_eye: Bool,
 ) {
   dish = square_dish()
-  var made = List<Move>(), stops = List<Int>()
+  var made: List<Move> = if is_by_eye { [:go_by_eye] } else { [] }
+  var stops = List<Int>()
   for move in deeds.map(move_for) {
     before = hunt_after(dish, start, made)
     made.push(move)

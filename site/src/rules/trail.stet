@@ -1,4 +1,4 @@
-// The thread that the viewer draws behind her, from young cracks to older ones.
+// The thread that the viewer draws behind her, from crack to crack.
 import ./crackle { Crack, Crackle }
 import ./point { Point }
 
@@ -23,20 +23,31 @@ pub fn Leg.points(self, crackle: Crackle) -> [Point] { crackle.cracks[@rank].pat
 // What a junction says about another crack, compared with the one that she's on.
 pub type Reading = same | older(junction: Spot) | younger(junction: Spot) | apart
 
+// A guided search only lets her onto older cracks. By eye, she may go either way at a junction.
+pub type Kind = guided | by_eye
+
+// Whether a tap on the crack `tapped` takes someone who's on `held` through a junction.
+pub fn Kind.crosses(self, crackle: Crackle, held: Int, tapped: Int) -> Bool {
+  crackle.cracks[held].ends_on(:crack(tapped))
+    or (self == :by_eye and crackle.cracks[tapped].ends_on(:crack(held)))
+}
+
 pub type Trail {
+  pub readonly kind: Kind,
   pub readonly legs: List<Leg>,
   pub readonly pin: Spot,
   // The step at which she came onto the crack that she's on.
   entry: Int,
 }
   claim @legs.size > 0 and @legs[@legs.size - 1].rank == @pin.rank
-  // The thread only ever goes back in time, so it can't lead her in a circle.
-  claim every later in 0..@legs.size {
+  // A guided thread only ever goes back in time, so it can't lead her in a circle.
+  claim @kind == :by_eye or every later in 0..@legs.size {
     every earlier in 0..later { @legs[later].rank < @legs[earlier].rank }
   }
 
-pub fn Trail.new(start: Spot) -> Trail {
-  Trail { legs: [Leg.between(start.rank, start.step, start.step)], pin: start, entry: start.step }
+pub fn Trail.new(start: Spot, kind: Kind = :guided) -> Trail {
+  leg = Leg.between(start.rank, start.step, start.step)
+  Trail { kind, legs: [leg], pin: start, entry: start.step }
 }
 
 pub fn read_junction(crackle: Crackle, held: Int, spot: Spot) -> Reading {
@@ -80,28 +91,46 @@ fn junction_of(stem: Crack, rank: Int) -> Spot? {
   none
 }
 
-// Moves the pin to a spot, if that's on her own crack or on one that hers ends on.
+// Moves the pin to a spot, if that's on her own crack or on one that she may cross to.
 pub fn Trail.follow(edit self, crackle: Crackle, spot: Spot) -> Reading {
   require @pin.is_on(crackle) and spot.is_on(crackle)
   claim result == read_junction(crackle, old @pin.rank, spot)
-  claim if result is :same | :older(_) { @pin == spot } else { identical(self, old self) }
+  claim @kind == old @kind
+  claim if result is :same | :older(_) or (result is :younger(_) and @kind == :by_eye) {
+    @pin == spot
+  } else {
+    identical(self, old self)
+  }
 
   reading = read_junction(crackle, @pin.rank, spot)
-  last = @legs.size - 1
   match reading {
     :same => {
+      last = @legs.size - 1
       Leg { rank, from, to } = @legs[last]
       @legs[last] = Leg { rank, from: min(from, spot.step), to: max(to, spot.step) }
+      @pin = spot
     }
     :older(junction) => {
       tip = crackle.cracks[@pin.rank].tip_on(:crack(spot.rank))
-      @legs[last] = Leg.between(@pin.rank, @entry, tip)
-      @legs.push(Leg.between(spot.rank, junction.step, spot.step))
-      @entry = junction.step
+      @cross(tip, junction.step, spot)
     }
-    :younger(_) | :apart => return reading
+    :younger(junction) if @kind == :by_eye => {
+      tip = crackle.cracks[spot.rank].tip_on(:crack(@pin.rank))
+      @cross(junction.step, tip, spot)
+    }
+    :younger(_) | :apart => {}
   }
 
-  @pin = spot
   reading
+}
+
+// Leaves her crack at its step `exit`, which is the step `entry` of the crack that `spot` is on.
+fn Trail.cross(edit self, exit: Int, entry: Int, spot: Spot) {
+  proved require @kind == :by_eye or spot.rank < @pin.rank
+
+  last = @legs.size - 1
+  @legs[last] = Leg.between(@pin.rank, @entry, exit)
+  @legs.push(Leg.between(spot.rank, entry, spot.step))
+  @entry = entry
+  @pin = spot
 }

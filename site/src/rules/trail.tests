@@ -27,3 +27,14 @@ test "a younger crack, or one that hers doesn't meet, leaves her where she was" 
   expect trail.follow(square_dish(), spot_at(0, 1)) == :apart
   expect trail == Trail(spot_at(2, 2))
 }
+
+test "by eye, the thread runs through a junction either way, and may come back to a crack" {
+  dish = square_dish()
+  var trail = Trail(spot_at(2, 2), kind: :by_eye)
+  for spot in [spot_at(3, 1), spot_at(2, 8), spot_at(0, 1), spot_at(1, 3)] {
+    _ = trail.follow(dish, spot)
+  }
+
+  expect trail.legs.map(leg => (leg.rank, leg.from, leg.to))
+    == [(2, 2, 5), (3, 5, 5), (2, 0, 5), (1, 3, 5)]
+}

@@ -3,6 +3,7 @@
 import storage
 import widgets/toasts
 import ../rules/moves { Move }
+import ../rules/trail { Kind }
 import ./kiln
 
 live by_bowl = storage.slot("moves", Map<Text, List<Move>>(), area: :session, shows_notice: false)
@@ -18,9 +19,9 @@ task warn_if_unsaved {
   toasts.show("This browser won’t keep your thread, so a reload would lose it.")
 }
 
-pub fn begin() {
+pub fn begin(kind: Kind) {
   name = @bowl_name
-  @by_bowl.change(it => it[name] = [])
+  @by_bowl.change(it => it[name] = if kind == :by_eye { [:go_by_eye] } else { [] })
 }
 
 pub fn record(move: Move) {

@@ -6,7 +6,7 @@ import ../rules/moves { hunt_after }
 import ../rules/point { Vector }
 import ../rules/route
 import ../rules/timeline
-import ../rules/trail { Spot }
+import ../rules/trail { Kind, Spot }
 import ./diary
 import ./easing { ease }
 import ./kiln
@@ -66,15 +66,16 @@ task take_up_search {
   }
 }
 
-pub fn begin() { diary.begin() }
+pub fn begin(kind: Kind) { diary.begin(kind) }
 
 // The spot that a tap on this pixel would choose. There's none outside the lens, or after her pick.
 pub fn spot_at(pixel: Vector, reach_in_pixels: F64) -> Spot? {
   bowl = try kiln.cooled
-  held = (try @search).trail.pin.rank
+  current = try @search
   if replay.is_on or not lens.covers(pixel) { return none }
   reach = reach_in_pixels / lens.sight.pixels_per_millimeter(lens.frame)
-  aim.spot_near(bowl.crackle, held, lens.sight.to_bowl(lens.frame, pixel), reach)
+  place = lens.sight.to_bowl(lens.frame, pixel)
+  aim.spot_near(bowl.crackle, current.trail.pin.rank, place, reach, kind: current.trail.kind)
 }
 
 pub fn choose(spot: Spot) {

@@ -1,8 +1,8 @@
 import random { Rng }
 import test_tabs { BrowserTab, css, wait }
 import ../playing {
-  click_spot, color_of, first_bowl, glass, lens_center, next_older, open_bowl, progress, red,
-  start_search, text_of, wind_to,
+  bowl_4242, is_pin_at, search_4242_by_eye, spot_past, tap_along, click_spot, color_of, first_bowl,
+  glass, lens_center, next_older, open_bowl, progress, red, start_search, text_of, wind_to,
 }
 import ../rules/crackle { Crackle }
 
@@ -123,4 +123,32 @@ test "she can play if nothing can be saved, or if what was saved can't be read" 
   wait(1s)
   click_spot(tab, crackle, next_older(crackle, older.rank))
   expect text_of(tab, ".note h2, .score dd") == "Older!|2|0|1"
+}
+
+test "a reload keeps a search by eye, and its steps back" {
+  set_time_limit(120s)
+  (tab, crackle) = (search_4242_by_eye(), bowl_4242())
+  tap_along(tab, crackle, [1717, 1494, 76, 142])
+  tab.click("Step back")
+  tab.reload()
+  wait(1s)
+  expect text_of(tab, ".score dd") == "2|By eye"
+  expect is_pin_at(tab, crackle, spot_past(crackle, 1494, 76))
+  for _ in 0..2 { tab.click("Step back") }
+  expect is_pin_at(tab, crackle, route.starting_spot(crackle)) and tab.is_disabled("Step back")
+}
+
+test "a search that was saved before there were two kinds opens as guided" {
+  set_time_limit(120s)
+  tab = open_bowl(number: 4242)
+  tab.store(
+    :session,
+    "moves",
+    `{"celadon 4242":[{"choose":[2792,3]},{"choose":[1493,4]},"take_hint"]}`,
+  )
+  tab.reload()
+  wait(1s)
+  expect text_of(tab, ".note h2, .score dd") == "Here is your whole crack|1|1|1"
+  tab.click("Step back")
+  expect text_of(tab, ".score dd") == "0|1|1"
 }

@@ -10,6 +10,7 @@ table headline(latest: Event) -> Str {
   :went_along          => "Still the same crack"
   :reached_rim         => "This end meets the rim"
   :went_older(_)       => "Older!"
+  :crossed             => "Through a junction"
   :chose_younger(_, _) => "That one is younger"
   :chose_apart(_)      => "That one doesn’t meet yours"
   :leapt               => "A new thread"
@@ -22,6 +23,7 @@ table advice(latest: Event) -> Str {
   :went_along          => "Keep going, past the cracks that stop against yours, to where yours stops."
   :reached_rim         => "What about the other end? Only the first crack meets the rim at both."
   :went_older(_)       => "Now find where this one stops. Older cracks tend to run further, so zoom out."
+  :crossed             => "Only the T can tell you which way in time you went. Go on from here, or step back."
   :chose_younger(_, _) => "It stops against yours, at the red ring. Look for a T where yours is the one that stops."
   :chose_apart(_)      => "No junction joins the two, so your pin stays put."
   :leapt               => "Follow this crack to its ends, and see what stops it."
@@ -70,14 +72,16 @@ pub view Guide(search: Hunt) {
       >
         <Icon name={icons.locate_fixed}/>"Find my pin"
       </button>
-      <button
-        on.click={
-          game.take_hint()
-          return_keys()
-        }
-      >
-        <Icon name={icons.lightbulb}/>"Hint"
-      </button>
+      if not search.is_by_eye() {
+        <button
+          on.click={
+            game.take_hint()
+            return_keys()
+          }
+        >
+          <Icon name={icons.lightbulb}/>"Hint"
+        </button>
+      }
     </div>
     <div class="reminders">
       <Lesson/>
@@ -86,7 +90,7 @@ pub view Guide(search: Hunt) {
       </p>
     </div>
     <p class="aside goal">"Only the first crack meets the rim at both ends."</p>
-    // On a phone this takes the place of "Take the magnifier", which may get a second tap.
+    // On a phone this takes the place of the welcome's buttons, which may get a second tap.
     <button class="primary" disabled={search.latest == :dropped} on.click={game.make_pick()}>
       <Icon name={icons.flame}/>"My pin is on the first crack"
     </button>
@@ -99,7 +103,11 @@ fn return_keys() { Window.focus("glass") }
 pub view Score(search: Hunt) {
   <dl class="score">
     <div><dt>"Junctions"</dt><dd>"{search.junction_count()}"</dd></div>
-    <div><dt>"Misread"</dt><dd>"{search.misread.size}"</dd></div>
-    <div><dt>"Hints"</dt><dd>"{search.hinted.size}"</dd></div>
+    if search.is_by_eye() {
+      <div><dt>"Search"</dt><dd>"By eye"</dd></div>
+    } else {
+      <div><dt>"Misread"</dt><dd>"{search.misread.size}"</dd></div>
+      <div><dt>"Hints"</dt><dd>"{search.hinted.size}"</dd></div>
+    }
   </dl>
 }

@@ -1,11 +1,8 @@
-// These play celadon no. 4242, where she starts on crack 1,717. That ends on 1,494 and 521, and
-// 2,793 ends on it.
-import test_tabs { wait }
+import test_tabs { css, wait }
 import ../playing {
-  click_spot, glass, is_pin_at, lens_center, spot_past, start_search, tap_along, text_of,
-  thread_and_pin,
+  bowl_4242, click_spot, color_of, gold, red, search_4242_by_eye, glass, is_pin_at, lens_center,
+  spot_past, start_search, tap_along, text_of, thread_and_pin,
 }
-import ../rules/bowl { cool }
 import ../rules/route { starting_spot }
 import ../rules/trail { Spot }
 
@@ -13,7 +10,7 @@ with test_tabs
 
 test "guided, a step back keeps her misreadings and hints, and undoes a new thread" {
   set_time_limit(240s)
-  (tab, crackle) = (start_search(number: 4242), cool(:celadon, 4242).crackle)
+  (tab, crackle) = (start_search(number: 4242), bowl_4242())
   start = starting_spot(crackle)
   expect tab.is_disabled("Step back")
   tap_along(tab, crackle, [1717, 2793])
@@ -39,7 +36,7 @@ test "guided, a step back keeps her misreadings and hints, and undoes a new thre
 
 test "Enter repeats a step back, and the arrow keys go on panning" {
   set_time_limit(120s)
-  (tab, crackle) = (start_search(number: 4242), cool(:celadon, 4242).crackle)
+  (tab, crackle) = (start_search(number: 4242), bowl_4242())
   tap_along(tab, crackle, [1717, 1494, 76, 18])
   tab.click("Step back")
   wait(1s)
@@ -52,4 +49,23 @@ test "Enter repeats a step back, and the arrow keys go on panning" {
   expect tab.is_focused(glass())
   tab.press("enter")
   expect text_of(tab, ".note h2, .score dd") == "A step back|0|0|0"
+}
+
+test "by eye, an older crack and a younger one get the same words and marks" {
+  set_time_limit(120s)
+  crackle = bowl_4242()
+  var screens = List<Text>()
+  for number in [1494, 2793] {
+    (tab, spot) = (search_4242_by_eye(), spot_past(crackle, 1717, number))
+    tap_along(tab, crackle, [1717, number])
+    expect is_pin_at(tab, crackle, spot) and color_of(tab, crackle, spot) == red
+    expect color_of(tab, crackle, starting_spot(crackle)) == gold
+    expect text_of(tab, ".note h2, .score dt, .score dd")
+      == "Through a junction|Junctions|1|Search|By eye"
+    expect not tab.is_visible("Hint") and tab.count(css(".wrong")) == 0
+    screens.push(tab.screen())
+    tab.close()
+  }
+
+  expect screens[0] == screens[1]
 }

@@ -28,7 +28,7 @@ view Thread() {
   bowl = kiln.cooled else return
   hunt = game.search else return
 
-  for leg in hunt.trail.legs key leg.rank {
+  for i, leg in hunt.trail.legs key i {
     <polyline points={coordinates(leg.points(bowl.crackle))}/>
   }
 

@@ -75,7 +75,7 @@ view Lineage(search: Hunt) {
   <div class="lineage">
     <p class="aside">"Your thread, by the order in which its cracks opened"</p>
     <ol>
-      for leg in search.trail.legs key leg.rank {
+      for i, leg in search.trail.legs key i {
         <li class.opened={leg.rank < replay.opened}>"{(leg.rank + 1).with_commas()}"</li>
       }
     </ol>

@@ -11,9 +11,20 @@ pub view Welcome() {
       ", one crack at a time. Can you find the crack that came first?"
     </p>
     <Lesson/>
-    <button class="primary" disabled={kiln.cooled is none} on.click={game.begin()}>
-      <Icon name={icons.search}/>"Take the magnifier"
-    </button>
+    <div class="choice">
+      <p class="aside">
+        "The magnifier marks each tap at once. By eye, there are no hints, and nothing is marked "
+        "until the replay."
+      </p>
+      <div class="pair">
+        <button class="primary" disabled={kiln.cooled is none} on.click={game.begin(:guided)}>
+          <Icon name={icons.search}/>"Take the magnifier"
+        </button>
+        <button disabled={kiln.cooled is none} on.click={game.begin(:by_eye)}>
+          <Icon name={icons.eye}/>"Search by eye"
+        </button>
+      </div>
+    </div>
   </section>
 }
 
