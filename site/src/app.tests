@@ -98,12 +98,17 @@ test "the keys alone can choose an older crack" {
   expect text_of(tab, ".note h2") == "Older!"
 }
 
-test "the sound can be turned off" {
+test "the sound can be turned off, and stays so after a reload" {
   set_time_limit(120s)
   tab = open_bowl()
   expect tab.attribute("Sound", "aria-pressed") == "true"
   tab.click("Sound")
   expect tab.attribute("Sound", "aria-pressed") == "false"
+  tab.reload()
+  expect tab.attribute("Sound", "aria-pressed") == "false"
+  tab.set_storage_full(true)
+  tab.click("Sound")
+  expect tab.attribute("Sound", "aria-pressed") == "true"
 }
 
 test "on a phone, she can tap and pinch, and can't pick before she has done anything" {

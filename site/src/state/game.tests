@@ -125,14 +125,16 @@ test "she can play if nothing can be saved, or if what was saved can't be read" 
   expect text_of(tab, ".note h2, .score dd") == "Older!|2|0|1"
 }
 
-test "a reload keeps a search by eye, and its steps back" {
+test "a reload keeps a search by eye, its steps back and the sound's switch" {
   set_time_limit(120s)
   (tab, crackle) = (search_4242_by_eye(), bowl_4242())
+  tab.click("Sound")
   tap_along(tab, crackle, [1717, 1494, 76, 142])
   tab.click("Step back")
   tab.reload()
   wait(1s)
   expect text_of(tab, ".score dd") == "2|By eye"
+    and tab.attribute("Sound", "aria-pressed") == "false"
   expect is_pin_at(tab, crackle, spot_past(crackle, 1494, 76))
   for _ in 0..2 { tab.click("Step back") }
   expect is_pin_at(tab, crackle, route.starting_spot(crackle)) and tab.is_disabled("Step back")

@@ -1,12 +1,15 @@
 // Cooling glaze pings as it cracks, and so does this page.
 import browser
+import storage
 
-pub var is_on = true
+// The tab keeps the switch, as it does her searches.
+live switch = storage.slot("sound", true, area: :session, shows_notice: false)
+pub live is_on = @switch.value
 
 // A browser allows sound only after a click or a key press, so this is made for the first ping.
 var audio: AudioContext? = none
 
-pub fn toggle() { @is_on = not @is_on }
+pub fn toggle() { @switch.set(not @is_on) }
 
 // An older crack is a longer one, and rings lower. This is only for the replay, where age is no
 // secret.
