@@ -21,8 +21,9 @@ main {
 
 /* The panel */
 
-main > header { display: flex; grid-area: header; align-items: start; padding: 1.75rem 1.25rem 0 1.75rem; }
+main > header { position: relative; display: flex; grid-area: header; align-items: start; padding: 1.75rem 1.25rem 0 1.75rem; }
 main > header button[aria-pressed] { background: none; }
+.start-over { position: absolute; right: 1.25rem; bottom: -0.125rem; color: var(--faded); }
 hgroup { flex: 1; }
 hgroup p { margin: 0; color: var(--faded); font: italic 1rem var(--font-heading); }
 
@@ -44,7 +45,7 @@ hgroup p { margin: 0; color: var(--faded); font: italic 1rem var(--font-heading)
 h1 { font-size: 2rem; font-weight: 400; white-space: nowrap; }
 h2 { font: 1.4rem / 1.25 var(--font-heading); }
 
-.panel .welcome { justify-content: safe center; gap: 1.75rem; }
+.panel .welcome { justify-content: safe center; gap: 1.75rem; outline: none; }
 .choice { display: grid; gap: 0.5rem; }
 .choice button { min-height: 2.75rem; }
 .lede { font: 1.3rem / 1.45 var(--font-heading); }
@@ -184,6 +185,7 @@ h2 { font: 1.4rem / 1.25 var(--font-heading); }
 
 @media (max-aspect-ratio: 1), (max-height: 500px) {
   main > header { align-items: center; padding: 0.5rem 0.5rem 0.5rem 1rem; }
+  .start-over { position: static; padding-inline: 0.4rem; }
   h1 { font-size: 1.4rem; }
   h2 { font-size: 1.2rem; }
   hgroup p { font-size: 0.85rem; }

@@ -1,5 +1,6 @@
 // The First Crack: read the junctions in a bowl's glaze, to find the crack that opened first.
 import icons { Icon }
+import widgets/dialog
 import widgets/toasts
 import widgets/tooltips
 import ./rules/crackle { Crackle }
@@ -45,6 +46,7 @@ view Page() {
         }
       />
     }
+    <dialog.ConfirmDialog/>
     <toasts.ToastList/>
     <tooltips.Tooltips/>
   </main>
@@ -56,6 +58,10 @@ view Masthead() {
       <h1>"The First Crack"</h1>
       <p>"{kiln.ware.title} no. {kiln.number}"</p>
     </hgroup>
+    // It's well away from her pick's button, so that a double tap there can't lose the verdict.
+    if game.search is not none {
+      <button class="ghost small start-over" on.click={ask_to_start_over()}>"Start over"</button>
+    }
     <button
       class="ghost icon"
       aria-label="Sound"
@@ -74,4 +80,21 @@ view Masthead() {
       <Icon name={icons.shuffle}/>
     </button>
   </header>
+}
+
+action ask_to_start_over() {
+  skip if running
+
+  is_sure = replay.is_on or await dialog.confirm(
+    "Forget this search?",
+    detail: "Your thread and score on this bowl will be lost. Other bowls keep theirs.",
+    accept: "Forget it",
+    decline: "Keep searching",
+    is_destructive: true,
+  )
+
+  hands.ignore_second_tap()
+  if not is_sure { return }
+  game.start_over()
+  Window.focus("welcome")
 }

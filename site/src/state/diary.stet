@@ -28,3 +28,8 @@ pub fn record(move: Move) {
   name = @bowl_name
   @by_bowl.change(it => it.get_or_insert(name, []).push(move))
 }
+
+pub fn forget() {
+  name = @bowl_name
+  @by_bowl.change(it => it.retain((other, _) => other != name))
+}

@@ -125,3 +125,9 @@ pub fn make_pick() {
   lens.put_away()
   replay.play()
 }
+
+pub fn start_over() {
+  diary.forget()
+  replay.clear()
+  lens.put_away()
+}

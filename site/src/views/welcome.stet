@@ -4,7 +4,7 @@ import ../state/game
 import ../state/kiln
 
 pub view Welcome() {
-  <section class="welcome">
+  <section class="welcome" id="welcome" tabindex="-1">
     <p class="lede">
       "As this bowl cooled, its glaze broke into "
       <strong>"{kiln.ware.cell_count.with_commas()} cells"</strong>
