@@ -84,10 +84,11 @@ h2 { font: 1.4rem / 1.25 var(--font-heading); }
   font-variant-numeric: tabular-nums lining-nums;
 }
 
-.lineage ol { display: flex; flex-wrap: wrap; padding: 0.4rem 0 0; list-style: none; }
-.lineage li { margin: 0; color: var(--faded); font: 1.25rem / 1.5 var(--font-heading); }
-.lineage li.opened { color: var(--gold); }
-.lineage li + li::before { content: "→"; margin: 0 0.4rem; color: #7a6e5c; font-size: 0.9rem; }
+.chain ol { display: flex; flex-wrap: wrap; row-gap: 0.25rem; padding: 0.4rem 0 0; list-style: none; }
+.chain li { display: flex; align-items: center; margin: 0; color: var(--faded); font: 1.25rem / 1.5 var(--font-heading); }
+.chain li.opened { color: var(--gold); }
+.junction { display: flex; align-items: center; gap: 0.2rem; margin: 0 0.3rem; color: var(--faded); font: 0.8rem var(--font-sans); }
+.junction.misread { padding-inline: 0.5rem; border: 2px solid #e5604b; border-radius: 1rem; color: #ffb3a4; }
 
 /* The shelf */
 
@@ -199,7 +200,7 @@ h2 { font: 1.4rem / 1.25 var(--font-heading); }
   .note h2 + p { margin-top: 0.15rem; font-size: 0.85rem; }
   .score { padding: 0.25rem 0; }
   .score div { display: flex; align-items: baseline; justify-content: center; gap: 0.4rem; }
-  .score dd, .lineage li, .gauges { font-size: 1rem; }
+  .score dd, .chain li, .gauges { font-size: 1rem; }
 }
 
 @media (max-aspect-ratio: 1), (max-height: 680px) {

@@ -1,6 +1,6 @@
 // The way back to the first crack, and where to start looking for it.
 import ./crackle { Crack, Crackle, Wall }
-import ./trail { Spot }
+import ./trail { Spot, Trail, junction_of }
 
 // For each crack, the fewest junctions that lead from it to the first.
 pub fn junctions_to_first(crackle: Crackle) -> List<Int> {
@@ -29,6 +29,31 @@ spec fn is_one_further(crack: Crack, count: Int, counts: [Int]) -> Bool {
     and every older in 0..counts.size {
       if crack.ends_on(:crack(older)) { counts[older] >= count - 1 }
     }
+}
+
+// The way from her pick to the first crack that has the fewest junctions.
+pub fn way_back(crackle: Crackle, pick: Spot) -> Trail {
+  require pick.is_on(crackle)
+
+  counts = junctions_to_first(crackle)
+  var way = Trail(pick)
+  while way.pin.rank != 0 {
+    crack = crackle.cracks[way.pin.rank]
+    junction = junction_of(crack, nearer_end(crack, counts)) else panic("it ends on that crack")
+    _ = way.follow(crackle, junction)
+  }
+
+  way
+}
+
+// Of the cracks that this one ends on, the one that's nearer the first, or in a tie the older.
+fn nearer_end(crack: Crack, counts: [Int]) -> Int {
+  match (crack.start.wall, crack.end.wall) {
+    (:rim, :rim) => panic("only the first crack meets the rim at both ends")
+    (:crack(older), :rim) | (:rim, :crack(older)) => older
+    (:crack(one), :crack(other)) if counts[one] == counts[other] => min(one, other)
+    (:crack(one), :crack(other)) => if counts[one] < counts[other] { one } else { other }
+  }
 }
 
 // The middle of one of the finest cracks: of the shortest tenth, the one with the longest way back.

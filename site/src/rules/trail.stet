@@ -20,6 +20,11 @@ pub fn Leg.between(rank: Int, one: Int, other: Int) -> Leg {
 
 pub fn Leg.points(self, crackle: Crackle) -> [Point] { crackle.cracks[@rank].path[@from..=@to] }
 
+// Where a thread leaves the crack of rank `from` for that of rank `to`. Two cracks meet only once.
+pub data Junction { from: Int, to: Int }
+
+pub fn Junction.is_misread(self) -> Bool { @to > @from }
+
 // What a junction says about another crack, compared with the one that she's on.
 pub type Reading = same | older(junction: Spot) | younger(junction: Spot) | apart
 
@@ -48,6 +53,19 @@ pub type Trail {
 pub fn Trail.new(start: Spot, kind: Kind = :guided) -> Trail {
   leg = Leg.between(start.rank, start.step, start.step)
   Trail { kind, legs: [leg], pin: start, entry: start.step }
+}
+
+pub fn Trail.junctions(self) -> List<Junction> {
+  claim result.size == @legs.size - 1
+  claim every i, junction in result {
+    junction.from == @legs[i].rank and junction.to == @legs[i + 1].rank
+  }
+
+  List.filled_by(@legs.size - 1, i => Junction { from: @legs[i].rank, to: @legs[i + 1].rank })
+}
+
+pub fn Trail.misreadings(self) -> List<Junction> {
+  @junctions().filter(junction => junction.is_misread())
 }
 
 pub fn read_junction(crackle: Crackle, held: Int, spot: Spot) -> Reading {
@@ -85,7 +103,7 @@ spec fn stops_at(crackle: Crackle, rank: Int, junction: Spot) -> Bool {
 }
 
 // Where a crack ends on the one of this rank, if it does.
-fn junction_of(stem: Crack, rank: Int) -> Spot? {
+pub fn junction_of(stem: Crack, rank: Int) -> Spot? {
   if stem.start.wall == :crack(rank) { return Spot { rank, step: stem.start.step } }
   if stem.end.wall == :crack(rank) { return Spot { rank, step: stem.end.step } }
   none

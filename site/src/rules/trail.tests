@@ -37,4 +37,5 @@ test "by eye, the thread runs through a junction either way, and may come back t
 
   expect trail.legs.map(leg => (leg.rank, leg.from, leg.to))
     == [(2, 2, 5), (3, 5, 5), (2, 0, 5), (1, 3, 5)]
+  expect trail.misreadings() == [Junction { from: 2, to: 3 }]
 }

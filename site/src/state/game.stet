@@ -6,7 +6,7 @@ import ../rules/moves { hunt_after }
 import ../rules/point { Vector }
 import ../rules/route
 import ../rules/timeline
-import ../rules/trail { Kind, Spot }
+import ../rules/trail { Kind, Spot, Trail }
 import ./diary
 import ./easing { ease }
 import ./kiln
@@ -31,17 +31,19 @@ live junctions_to_first = if kiln.cooled is some(bowl) {
   List<Int>()
 }
 
-// These are from where her thread starts, and from where it ends.
+// It's from where her thread starts.
 pub live fewest_junctions = if @search is some(search) {
   @junctions_to_first[search.trail.legs[0].rank]
 } else {
   0
 }
 
-pub live junctions_left = if @search is some(search) {
-  @junctions_to_first[search.trail.pin.rank]
-} else {
-  0
+// It's none unless the replay has shown that her pick was wrong.
+pub live way_back: Trail? = match (kiln.cooled, @search) {
+  (some(bowl), some(search)) if replay.has_shown_first and search.trail.pin.rank != 0 => {
+    route.way_back(bowl.crackle, search.trail.pin)
+  }
+  else => none
 }
 
 pub fn set_table(ware: Ware, number: Int) {

@@ -3,6 +3,7 @@ import icons { Icon }
 import ../rules/hunt { Event, Hunt }
 import ../state/game
 import ../state/hands
+import ../state/replay
 import ./welcome { Lesson }
 
 table headline(latest: Event) -> Str {
@@ -104,6 +105,9 @@ pub view Score(search: Hunt) {
   <dl class="score">
     <div><dt>"Junctions"</dt><dd>"{search.junction_count()}"</dd></div>
     if search.is_by_eye() {
+      if replay.has_shown_first {
+        <div><dt>"Misread"</dt><dd>"{search.trail.misreadings().size}"</dd></div>
+      }
       <div><dt>"Search"</dt><dd>"By eye"</dd></div>
     } else {
       <div><dt>"Misread"</dt><dd>"{search.misread.size}"</dd></div>

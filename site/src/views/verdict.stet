@@ -2,6 +2,7 @@
 import icons { Icon }
 import ../rules/hunt { Hunt }
 import ../rules/timeline
+import ../rules/trail { Junction, Trail }
 import ../state/game
 import ../state/replay
 import ./guide { Score }
@@ -14,23 +15,30 @@ pub view Verdict(search: Hunt) {
       if not replay.has_shown_first {
         <h2>"Back into the fire"</h2>
         <p>"The bowl will cool just as it did before. Will it crack along your dotted line?"</p>
-      } else if @pick == 0 {
+      } else if game.way_back is some(way) {
+        <h2>"Yours was crack no. {number_of(@pick)}"</h2>
+        <p>
+          "The first, in gold, was {way.junctions().size.with_noun("junction", "junctions")} further back. "
+          "It’s the only one that meets the rim at both ends."
+        </p>
+      } else {
         <h2><strong>"You found the first crack"</strong></h2>
         <p>
           "It ran from rim to rim, with nothing to stop it. {praise(search.junction_count(), game.fewest_junctions)}"
-        </p>
-      } else {
-        <h2>"Yours was crack no. {(@pick + 1).with_commas()}"</h2>
-        <p>
-          "The first, in gold, was {game.junctions_left.with_noun("junction", "junctions")} further back. "
-          "It’s the only one that meets the rim at both ends."
         </p>
       }
     </div>
     <Controls/>
     if replay.has_shown_first {
       <Score search={search}/>
-      <Lineage search={search}/>
+      <Chain
+        class="lineage"
+        trail={search.trail}
+        title="Your thread, by the order in which its cracks opened"
+      />
+      if game.way_back is some(way) {
+        <Chain class="way-back" trail={way} title="The shortest way back from your pick"/>
+      }
     }
   </section>
 }
@@ -38,11 +46,16 @@ pub view Verdict(search: Hunt) {
 fn praise(junctions: Int, fewest: Int) -> Text {
   if junctions == 0 { return "You leapt straight onto it." }
   if junctions == fewest { return "No way back has fewer junctions than yours." }
+  if junctions < fewest {
+    return "You cut across by a younger crack. By older ones alone, the shortest way back has {fewest} junctions."
+  }
+
   "The shortest way back has {fewest.with_noun("junction", "junctions")}."
 }
 
 expect praise(0, 0) == "You leapt straight onto it."
 expect praise(7, 5) == "The shortest way back has 5 junctions."
+expect praise(4, 5).starts_with("You cut across by a younger crack.")
 
 view Controls() {
   <div class="replay">
@@ -70,14 +83,28 @@ view Controls() {
   </div>
 }
 
-// Each crack of her thread lights up when the replay reaches it.
-view Lineage(search: Hunt) {
-  <div class="lineage">
-    <p class="aside">"Your thread, by the order in which its cracks opened"</p>
-    <ol>
-      for i, leg in search.trail.legs key i {
-        <li class.opened={leg.rank < replay.opened}>"{(leg.rank + 1).with_commas()}"</li>
+// The cracks of a thread or a way back. Each lights up when the replay reaches it.
+view Chain(trail: Trail, title: Str, ...div) {
+  live junctions = trail.junctions()
+
+  <div class="chain" ...>
+    <p class="aside">{title}</p>
+    <ol aria-label={title}>
+      for i, leg in trail.legs key i {
+        <li class.opened={leg.rank < replay.opened}>
+          if @junctions.get(i - 1) is some(junction) { <Link junction={junction}/> }
+          <span class="crack">{number_of(leg.rank)}</span>
+        </li>
       }
     </ol>
   </div>
 }
+
+view Link(junction: Junction) {
+  <span class="junction" class.misread={junction.is_misread()}>
+    if junction.is_misread() { "misread" }
+    <Icon name={icons.arrow_right}/>
+  </span>
+}
+
+fn number_of(rank: Int) -> Text { (rank + 1).with_commas() }

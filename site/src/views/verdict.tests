@@ -1,7 +1,8 @@
-import test_tabs { BrowserTab, TestColor, wait }
+import test_tabs { BrowserTab, TestColor, css, wait }
 import vectors { vec2 }
 import ../playing {
-  click_spot, drag, first_bowl, glass, gold, next_older, red, start_search, text_of, wind_to,
+  bowl_4242, is_pin_at, search_4242_by_eye, spot_past, tap_along, click_spot, drag, first_bowl,
+  glass, gold, next_older, red, start_search, text_of, wind_to,
 }
 import ../rules/crackle { Crackle }
 import ../rules/point { Vector }
@@ -75,4 +76,50 @@ test "a wrong pick is given its true place, and can't be changed afterward" {
   expect text_of(tab, ".note h2") == "Yours was crack no. 3"
   expect text_of(tab, ".note p").starts_with("The first, in gold, was 1 junction further back.")
   expect color_on(tab, crackle, 0) == gold and color_on(tab, crackle, 2) == red
+}
+
+test "by eye, she wins in spite of a misreading, which is marked once the first crack has shown" {
+  set_time_limit(240s)
+  (tab, crackle) = (search_4242_by_eye(), bowl_4242())
+  tap_along(tab, crackle, [1717, 1494, 76, 142, 29, 5, 3, 2, 1])
+  tab.click("My pin is on the first crack")
+  wind_to(tab, "4.5")
+  expect text_of(tab, ".note h2, .score dd, .chain") == "Back into the fire"
+
+  wind_to(tab, "5.5")
+  expect text_of(tab, ".note h2") == "You found the first crack"
+  expect text_of(tab, ".note p").ends_with("The shortest way back has 6 junctions.")
+  expect text_of(tab, ".score dt, .score dd") == "Junctions|8|Misread|1|Search|By eye"
+  expect text_of(tab, ".lineage .crack") == "1,717|1,494|76|142|29|5|3|2|1"
+  expect text_of(tab, ".misread, .misread + .crack") == "misread|142"
+  expect tab.count(css(".way-back")) == 0
+}
+
+test "by eye, a misreading that she took back doesn't count" {
+  set_time_limit(240s)
+  (tab, crackle) = (search_4242_by_eye(), bowl_4242())
+  tap_along(tab, crackle, [1717, 1494, 76, 142])
+  tab.click("Step back")
+  wait(1s)
+  expect is_pin_at(tab, crackle, spot_past(crackle, 1494, 76))
+  expect text_of(tab, ".score dd") == "2|By eye"
+  tap_along(tab, crackle, [76, 18, 3, 2, 1])
+  tab.click("My pin is on the first crack")
+  wind_to(tab, "24")
+  expect text_of(tab, ".note h2, .score dd, .misread") == "You found the first crack|6|0|By eye"
+}
+
+test "by eye, a crack may be listed twice, and a wrong pick is shown the way back" {
+  set_time_limit(240s)
+  (tab, crackle) = (search_4242_by_eye(), bowl_4242())
+  tap_along(tab, crackle, [1717, 2793, 1717, 521])
+  tab.click("My pin is on the first crack")
+  wind_to(tab, "4.5")
+  expect text_of(tab, ".note h2, .score dd, .chain") == "Back into the fire"
+
+  wind_to(tab, "5.5")
+  expect text_of(tab, ".note h2, .score dd") == "Yours was crack no. 521|3|1|By eye"
+  expect text_of(tab, ".note p").starts_with("The first, in gold, was 6 junctions further back.")
+  expect text_of(tab, ".lineage .crack, .misread") == "1,717|misread|2,793|1,717|521"
+  expect text_of(tab, ".way-back .crack") == "521|142|29|5|3|2|1"
 }
