@@ -86,7 +86,11 @@ h2 { font: 1.4rem / 1.25 var(--font-heading); }
 
 .chain ol { display: flex; flex-wrap: wrap; row-gap: 0.25rem; padding: 0.4rem 0 0; list-style: none; }
 .chain li { display: flex; align-items: center; margin: 0; color: var(--faded); font: 1.25rem / 1.5 var(--font-heading); }
-.chain li.opened { color: var(--gold); }
+.chain li.opened { color: var(--cream); }
+.lineage li.opened { color: #8fb4ff; }
+.swatch { display: inline-block; width: 1.25rem; height: 6px; margin-right: 0.4rem; vertical-align: middle; }
+.lineage .swatch { border: 1px solid #fff; border-radius: 3px; background: #2159c9; }
+.way-back .swatch { height: 4px; background: linear-gradient(90deg, #fff 40%, #0000 0 60%, #fff 0); }
 .junction { display: flex; align-items: center; gap: 0.2rem; margin: 0 0.3rem; color: var(--faded); font: 0.8rem var(--font-sans); }
 .junction.misread { padding-inline: 0.5rem; border: 2px solid #e5604b; border-radius: 1rem; color: #ffb3a4; }
 
@@ -140,6 +144,13 @@ h2 { font: 1.4rem / 1.25 var(--font-heading); }
 .plan .plan-lens { fill: #ffffff18; stroke: var(--cream); stroke-width: 1; }
 .plan .plan-pin { fill: #e5604b; }
 .plan polyline { stroke: var(--gold); }
+
+.tags { position: absolute; width: 100%; height: 100%; pointer-events: none; }
+.tags line { stroke: #1c1814; stroke-width: 1.5; }
+.tags rect { fill: #1c1814; }
+.tags text { fill: var(--cream); font: italic 16px Georgia, serif; text-anchor: middle; dominant-baseline: central; }
+.tag-pick text { fill: #ffb3a4; }
+.tag-first text { fill: #ffc83d; }
 
 .ember {
   display: grid;

@@ -85,13 +85,14 @@ view Masthead() {
 action ask_to_start_over() {
   skip if running
 
-  is_sure = replay.is_on or await dialog.confirm(
-    "Forget this search?",
-    detail: "Your thread and score on this bowl will be lost. Other bowls keep theirs.",
-    accept: "Forget it",
-    decline: "Keep searching",
-    is_destructive: true,
-  )
+  is_sure = replay.is_on
+    or await dialog.confirm(
+      "Forget this search?",
+      detail: "Your thread and score on this bowl will be lost. Other bowls keep theirs.",
+      accept: "Forget it",
+      decline: "Keep searching",
+      is_destructive: true,
+    )
 
   hands.ignore_second_tap()
   if not is_sure { return }

@@ -1,4 +1,4 @@
-// What a replay draws over the bowl: its glow, the crack that's running, and the viewer's pick.
+// What a replay draws over the bowl: its glow, the crack that's running, and the verdict.
 import browser
 import vectors { vec2 }
 import ../rules/bowl { Bowl }
@@ -7,16 +7,33 @@ import ../rules/point { Vector }
 import ../rules/timeline { Progress }
 import ../rules/trail { Trail }
 import ./drawing { Pen, fill_glow, stroke, trace_line }
-import ./thread { gold, vermilion }
+import ./thread { cobalt, gold, vermilion }
 import ./shots { Shot }
 
-pub fn paint(pen: Pen, bowl: Bowl, trail: Trail, seconds: F64, shot: Shot) {
+pub fn paint(pen: Pen, bowl: Bowl, trail: Trail, way_back: Trail?, seconds: F64, shot: Shot) {
   progress = timeline.progress_at(seconds, bowl.crackle.cracks.size)
   paint_glow(pen, bowl.ware.radius, timeline.glow_at(seconds), shot)
   paint_stress(pen, bowl, progress, shot)
   paint_fresh_cracks(pen, bowl.crackle, progress, shot)
-  thread.paint_legs(pen, bowl.crackle, trail.legs.filter(leg => leg.rank < progress.opened), shot)
+
+  // Gold is kept for the first crack now, so her thread turns blue.
+  opened_legs = trail.legs.filter(leg => leg.rank < progress.opened)
+  thread.paint_legs(pen, bowl.crackle, opened_legs, "#ffffff", cobalt, shot)
+  if progress.opened > 0 and way_back is some(way) { paint_way_back(pen, bowl.crackle, way, shot) }
   paint_rivals(pen, bowl.crackle, trail.pin.rank, progress, shot)
+  if progress.opened == 0 { return }
+  for junction in trail.misreadings() {
+    thread.paint_ring(pen, shot.pixel_of(junction.point(bowl.crackle)), 13.0, vermilion)
+  }
+}
+
+// It's dashed, so it differs by more than color, and her thread shows through where the two
+// overlap.
+fn paint_way_back(pen: Pen, crackle: Crackle, way: Trail, shot: Shot) {
+  pen.save()
+  pen.set_line_dash([6.0, 9.0])
+  thread.paint_legs(pen, crackle, way.legs, "#1c1814", "#ffffff", shot)
+  pen.restore()
 }
 
 fn paint_glow(pen: Pen, radius: F64, glow: F64, shot: Shot) {
@@ -71,30 +88,10 @@ fn paint_rivals(pen: Pen, crackle: Crackle, pick: Int, progress: Progress, shot:
   paint_seam(pen, picked, vermilion)
   pen.restore()
   if progress.opened > 0 { paint_seam(pen, first, gold) }
-  if progress.opened == 0 or pick != 0 { paint_tag(pen, "your pick", above(picked), "#ffb3a4") }
-  if progress.opened > 0 {
-    paint_tag(pen, "the first crack", above(first[..first.size / 2]), gold)
-  }
 }
 
 fn paint_seam(pen: Pen, pixels: [Vector], color: Str) {
   trace_line(pen, pixels)
   stroke(pen, "#3d2406", 7.0)
   stroke(pen, color, 5.0)
-}
-
-fn above(pixels: [Vector]) -> Vector { pixels[pixels.size / 2] - vec2(0.0, 28.0) }
-
-// A word on a dark tag, which is centered on `at`.
-fn paint_tag(pen: Pen, text: Str, at: Vector, color: Str) {
-  pen.font = "italic 16px Georgia, serif"
-  pen.text_align = :center
-  pen.text_baseline = :middle
-  width = pen.measure_text(text).width + 20.0
-  pen.begin_path()
-  pen.round_rect(at.x - width / 2.0, at.y - 13.0, width, 26.0, 13.0)
-  pen.fill_style = "#1c1814d8"
-  pen.fill()
-  pen.fill_style = color
-  pen.fill_text(text, at.x, at.y)
 }

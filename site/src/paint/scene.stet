@@ -4,7 +4,7 @@ import ../rules/bowl { Bowl }
 import ../rules/camera { Camera, Frame }
 import ../rules/hunt { Hunt }
 import ../rules/timeline
-import ../rules/trail { Spot }
+import ../rules/trail { Spot, Trail }
 import ./cooling
 import ./drawing { Pen, trace_circle }
 import ./magnifier
@@ -19,6 +19,7 @@ pub data Scene {
   sight: Camera,
   lens_presence: F64,
   search: Hunt?,
+  way_back: Trail?,
   aimed_at: Spot?,
   ripple: F64,
   replay_seconds: F64?,
@@ -55,7 +56,7 @@ pub fn Scene.paint(self, pen: Pen, bowl: Bowl, edit painted: Tiles) {
 fn Scene.paint_marks(self, pen: Pen, bowl: Bowl, shot: Shot) {
   search = @search else return
   if @replay_seconds is some(seconds) {
-    cooling.paint(pen, bowl, search.trail, seconds, shot)
+    cooling.paint(pen, bowl, search.trail, @way_back, seconds, shot)
     return
   }
 

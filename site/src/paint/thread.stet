@@ -10,12 +10,12 @@ import ./shots { Shot }
 
 pub const gold = "#ffc83d"
 pub const vermilion = "#d6402b"
-const cobalt = "#2159c9"
+pub const cobalt = "#2159c9"
 
 pub fn paint_hunt(pen: Pen, crackle: Crackle, hunt: Hunt, shot: Shot) {
   pin = shot.pixel_of(hunt.trail.pin.point(crackle))
   if hunt.hinted.has(hunt.trail.pin.rank) { paint_hint(pen, crackle, hunt.trail.pin.rank, shot) }
-  paint_legs(pen, crackle, hunt.trail.legs, shot)
+  paint_legs(pen, crackle, hunt.trail.legs, "#5a3a08", gold, shot)
   match hunt.latest {
     :chose_younger(spot, junction) => paint_misreading(pen, crackle, spot, junction, shot)
     :chose_apart(spot) => paint_ring(pen, shot.pixel_of(spot.point(crackle)), 9.0, cobalt)
@@ -25,8 +25,8 @@ pub fn paint_hunt(pen: Pen, crackle: Crackle, hunt: Hunt, shot: Shot) {
   paint_pin(pen, pin)
 }
 
-pub fn paint_legs(pen: Pen, crackle: Crackle, legs: [Leg], shot: Shot) {
-  for (color, width) in [("#5a3a08", 5.5), (gold, 3.5)] {
+pub fn paint_legs(pen: Pen, crackle: Crackle, legs: [Leg], edge: Str, core: Str, shot: Shot) {
+  for (color, width) in [(edge, 5.5), (core, 3.5)] {
     for leg in legs {
       trace_line(pen, shot.pixels_of(leg.points(crackle)))
       stroke(pen, color, width)

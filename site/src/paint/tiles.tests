@@ -2,7 +2,7 @@
 import test_tabs { BrowserTab, TestColor, wait }
 import ../playing { first_bowl, glass, start_search, text_of, wind_to }
 import ../rules/crackle { Crackle }
-import ../rules/route { starting_spot }
+import ../rules/route { starting_spot, way_back }
 import ./probes { is_alone, is_near }
 
 with test_tabs
@@ -23,21 +23,18 @@ fn is_mid_pixel(place: Vector) -> Bool {
   pixel_at(place).map(edge => edge - edge.floor() - 0.5).length() < 0.25
 }
 
-fn is_under_tag(place: Vector, tagged: Vector) -> Bool {
-  (place.x - tagged.x).abs() < 90.0 and -65.0 < place.y - tagged.y < 15.0
-}
-
 // Each is near a crack's far end, and clear of the replay's own marks.
 fn probes_on(crackle: Crackle) -> List<Probe> {
-  first = crackle.cracks[0].path
-  tags = [first[first.size / 4].place(), starting_spot(crackle).point(crackle).place()]
+  start = starting_spot(crackle)
+  way = way_back(crackle, start).legs.flat_map(leg => leg.points(crackle))
   var found = List<Probe>()
   for rank, crack in crackle.cracks {
     if rank > 60 and rank % 8 != 0 { continue }
     clear = crack.path.map(point => point.place()).last_where(place => {
       is_mid_pixel(place)
-        and not tags.any(tag => is_under_tag(place, tag))
         and not is_near(crackle, 0, place, 8.0)
+        and not way.any(point => (point.place() - place).length() < 6.0)
+        and not is_near(crackle, start.rank, place, 8.0)
         and is_alone(crackle, rank, place, 3.5)
     })
 

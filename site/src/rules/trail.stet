@@ -25,6 +25,15 @@ pub data Junction { from: Int, to: Int }
 
 pub fn Junction.is_misread(self) -> Bool { @to > @from }
 
+pub fn Junction.older(self) -> Int { min(@from, @to) }
+
+pub fn Junction.younger(self) -> Int { max(@from, @to) }
+
+pub fn Junction.point(self, crackle: Crackle) -> Point {
+  stem = crackle.cracks[@younger()]
+  stem.path[stem.tip_on(:crack(@older()))]
+}
+
 // What a junction says about another crack, compared with the one that she's on.
 pub type Reading = same | older(junction: Spot) | younger(junction: Spot) | apart
 

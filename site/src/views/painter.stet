@@ -44,6 +44,7 @@ fn current_scene() -> Scene {
     sight: lens.sight,
     lens_presence: lens.presence,
     search: game.search,
+    way_back: game.way_back,
     aimed_at: hands.aimed_at,
     ripple: game.ripple,
     replay_seconds: replay.seconds,

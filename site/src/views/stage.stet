@@ -6,6 +6,7 @@ import ../state/hands
 import ../state/kiln
 import ../state/lens
 import ../state/replay
+import ./labels { Labels }
 import ./painter
 import ./plan { Plan }
 
@@ -20,7 +21,7 @@ pub view Stage() {
       <output class="magnification" aria-label="Magnification" aria-live="off">
         "×{lens.magnification.to_fixed(1)}"
       </output>
-      if not replay.is_on { <Plan/> }
+      if replay.is_on { <Labels/> } else { <Plan/> }
       <buttons.Buttons
         can_zoom_in={lens.can_zoom_in}
         can_zoom_out={lens.can_zoom_out}

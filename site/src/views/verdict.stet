@@ -88,7 +88,7 @@ view Chain(trail: Trail, title: Str, ...div) {
   live junctions = trail.junctions()
 
   <div class="chain" ...>
-    <p class="aside">{title}</p>
+    <p class="aside"><span class="swatch"></span>{title}</p>
     <ol aria-label={title}>
       for i, leg in trail.legs key i {
         <li class.opened={leg.rank < replay.opened}>

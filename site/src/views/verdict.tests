@@ -1,11 +1,11 @@
-import test_tabs { BrowserTab, TestColor, css, wait }
+import test_tabs { BoundingBox, BrowserTab, TestColor, css, wait }
 import vectors { vec2 }
 import ../playing {
-  bowl_4242, is_pin_at, search_4242_by_eye, spot_past, tap_along, click_spot, drag, first_bowl,
-  glass, gold, next_older, red, start_search, text_of, wind_to,
+  blue, bowl_4242, is_pin_at, search_4242_by_eye, spot_past, tap_along, click_spot, drag,
+  first_bowl, glass, gold, next_older, red, start_search, text_of, wind_to,
 }
-import ../rules/crackle { Crackle }
-import ../rules/point { Vector }
+import ../rules/crackle { Crack, Crackle }
+import ../rules/point { Vector, direction }
 import ../rules/route { starting_spot }
 
 with test_tabs
@@ -24,15 +24,53 @@ fn pick_crack(tab: BrowserTab, crackle: Crackle, goal: Int) -> List<Int> {
   ranks
 }
 
-// Three quarters of the way along a crack, while the whole bowl shows on a canvas of 532 by 640.
+// The whole bowl shows, on a canvas of 532 by 640.
+fn pixel_at(place: Vector) -> Vector { vec2(266.0, 320.0) + place * (500.0 / 660.0) }
+
+// Three quarters of the way along a crack.
 fn pixel_on(crackle: Crackle, rank: Int) -> Vector {
   path = crackle.cracks[rank].path
-  vec2(266.0, 320.0) + path[path.size * 3 / 4].place() * (500.0 / 660.0)
+  pixel_at(path[path.size * 3 / 4].place())
 }
 
 fn color_on(tab: BrowserTab, crackle: Crackle, rank: Int) -> TestColor {
   pixel = pixel_on(crackle, rank)
   tab.color_at(glass(), pixel.x, pixel.y)
+}
+
+// The colors of some points of a crack, which has this number in the verdict.
+fn colors_along(tab: BrowserTab, crackle: Crackle, number: Int, from: Int) -> List<TestColor> {
+  crackle.cracks[number - 1].path[from..from + 20].map(point => {
+    pixel = pixel_at(point.place())
+    tab.color_at(glass(), pixel.x, pixel.y)
+  })
+}
+
+// The way back is white dashes with dark edges.
+fn is_dashed(colors: [TestColor]) -> Bool {
+  colors.any(color => color.r == 255 and color.b == 255) and colors.any(color => color.g < 130)
+}
+
+// Whether there's red most of the way round the junction of the cracks that have these numbers.
+fn is_ringed(tab: BrowserTab, crackle: Crackle, from: Int, to: Int) -> Bool {
+  center = pixel_at(Junction { from: from - 1, to: to - 1 }.point(crackle).place())
+  colors = List.filled_by(12, i => {
+    pixel = center + direction(F64(i) / 2.0) * 13.0
+    tab.color_at(glass(), pixel.x, pixel.y)
+  })
+
+  colors.count(color => color.r > color.g + 60) >= 10
+}
+
+// Whether a tag's box comes within half a seam of a crack, while all of a bowl shows.
+fn is_covered(tab: BrowserTab, tag: Str, crack: Crack, radius: F64) -> Bool {
+  (canvas, box) = (tab.bounding_box(glass()), tab.bounding_box(css("{tag} rect")))
+  middle = vec2(canvas.x + canvas.width / 2.0, canvas.y + canvas.height / 2.0)
+  scale = 0.94 * min(canvas.width, canvas.height) / (2.2 * radius)
+  crack.path.any(point => {
+    pixel = middle + point.place() * scale
+    box.overlaps(BoundingBox { x: pixel.x - 3.5, y: pixel.y - 3.5, width: 7.0, height: 7.0 })
+  })
 }
 
 // Whether a short row of pixels, well away from the thread, has a line across it.
@@ -47,7 +85,9 @@ test "the right pick is confirmed, but not before the replay has shown it" {
   ranks = pick_crack(tab, crackle, 0)
   wait(4s)
   expect text_of(tab, ".note h2, .lineage li") == "Back into the fire"
+  expect text_of(tab, ".tags text") == "your pick"
   wait(2s)
+  expect text_of(tab, ".tags text") == "the first crack"
   expect text_of(tab, ".note h2, .score dd") == "You found the first crack|5|0|0"
   expect text_of(tab, ".note p").ends_with("No way back has fewer junctions than yours.")
   expect text_of(tab, ".lineage li") == ranks.map(rank => (rank + 1).with_commas()).join("|")
@@ -84,7 +124,9 @@ test "by eye, she wins in spite of a misreading, which is marked once the first 
   tap_along(tab, crackle, [1717, 1494, 76, 142, 29, 5, 3, 2, 1])
   tab.click("My pin is on the first crack")
   wind_to(tab, "4.5")
+  wait(2s)
   expect text_of(tab, ".note h2, .score dd, .chain") == "Back into the fire"
+  expect not is_ringed(tab, crackle, 76, 142)
 
   wind_to(tab, "5.5")
   expect text_of(tab, ".note h2") == "You found the first crack"
@@ -93,6 +135,11 @@ test "by eye, she wins in spite of a misreading, which is marked once the first 
   expect text_of(tab, ".lineage .crack") == "1,717|1,494|76|142|29|5|3|2|1"
   expect text_of(tab, ".misread, .misread + .crack") == "misread|142"
   expect tab.count(css(".way-back")) == 0
+  expect is_ringed(tab, crackle, 76, 142) and not is_ringed(tab, crackle, 142, 29)
+
+  wind_to(tab, "24")
+  expect colors_along(tab, crackle, 3, 250).all(color => color == blue)
+  expect color_on(tab, crackle, 0) == gold
 }
 
 test "by eye, a misreading that she took back doesn't count" {
@@ -115,11 +162,18 @@ test "by eye, a crack may be listed twice, and a wrong pick is shown the way bac
   tap_along(tab, crackle, [1717, 2793, 1717, 521])
   tab.click("My pin is on the first crack")
   wind_to(tab, "4.5")
+  wait(2s)
   expect text_of(tab, ".note h2, .score dd, .chain") == "Back into the fire"
+  expect not is_dashed(colors_along(tab, crackle, 3, 250))
 
   wind_to(tab, "5.5")
+  expect is_dashed(colors_along(tab, crackle, 3, 250))
+  expect is_ringed(tab, crackle, 1717, 2793)
   expect text_of(tab, ".note h2, .score dd") == "Yours was crack no. 521|3|1|By eye"
   expect text_of(tab, ".note p").starts_with("The first, in gold, was 6 junctions further back.")
   expect text_of(tab, ".lineage .crack, .misread") == "1,717|misread|2,793|1,717|521"
   expect text_of(tab, ".way-back .crack") == "521|142|29|5|3|2|1"
+  expect text_of(tab, ".tags text") == "your pick|the first crack"
+  expect not is_covered(tab, ".tag-first", crackle.cracks[0], 300.0)
+  expect not is_covered(tab, ".tag-pick", crackle.cracks[520], 300.0)
 }
