@@ -91,8 +91,9 @@ h2 { font: 1.4rem / 1.25 var(--font-heading); }
 .swatch { display: inline-block; width: 1.25rem; height: 6px; margin-right: 0.4rem; vertical-align: middle; }
 .lineage .swatch { border: 1px solid #fff; border-radius: 3px; background: #2159c9; }
 .way-back .swatch { height: 4px; background: linear-gradient(90deg, #fff 40%, #0000 0 60%, #fff 0); }
-.junction { display: flex; align-items: center; gap: 0.2rem; margin: 0 0.3rem; color: var(--faded); font: 0.8rem var(--font-sans); }
-.junction.misread { padding-inline: 0.5rem; border: 2px solid #e5604b; border-radius: 1rem; color: #ffb3a4; }
+.junction { gap: 0.2rem; min-height: 1.875rem; margin: 0 0.3rem; padding: 0 0.45rem; border-radius: 1rem; font: 0.8rem var(--font-sans); }
+.junction.misread { border: 2px solid #e5604b; color: #ffb3a4; }
+.junction[aria-current="true"] { background: var(--cream); color: #1c1814; }
 
 /* The shelf */
 

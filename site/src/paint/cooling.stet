@@ -5,12 +5,20 @@ import ../rules/bowl { Bowl }
 import ../rules/crackle { Crackle }
 import ../rules/point { Vector }
 import ../rules/timeline { Progress }
-import ../rules/trail { Trail }
+import ../rules/trail { Junction, Trail }
 import ./drawing { Pen, fill_glow, stroke, trace_line }
 import ./thread { cobalt, gold, vermilion }
 import ./shots { Shot }
 
-pub fn paint(pen: Pen, bowl: Bowl, trail: Trail, way_back: Trail?, seconds: F64, shot: Shot) {
+pub fn paint(
+  pen: Pen,
+  bowl: Bowl,
+  trail: Trail,
+  way_back: Trail?,
+  studied: Junction?,
+  seconds: F64,
+  shot: Shot,
+) {
   progress = timeline.progress_at(seconds, bowl.crackle.cracks.size)
   paint_glow(pen, bowl.ware.radius, timeline.glow_at(seconds), shot)
   paint_stress(pen, bowl, progress, shot)
@@ -22,6 +30,7 @@ pub fn paint(pen: Pen, bowl: Bowl, trail: Trail, way_back: Trail?, seconds: F64,
   if progress.opened > 0 and way_back is some(way) { paint_way_back(pen, bowl.crackle, way, shot) }
   paint_rivals(pen, bowl.crackle, trail.pin.rank, progress, shot)
   if progress.opened == 0 { return }
+  if studied is some(junction) { paint_tee(pen, bowl.crackle, junction, shot) }
   for junction in trail.misreadings() {
     thread.paint_ring(pen, shot.pixel_of(junction.point(bowl.crackle)), 13.0, vermilion)
   }
@@ -34,6 +43,17 @@ fn paint_way_back(pen: Pen, crackle: Crackle, way: Trail, shot: Shot) {
   pen.set_line_dash([6.0, 9.0])
   thread.paint_legs(pen, crackle, way.legs, "#1c1814", "#ffffff", shot)
   pen.restore()
+}
+
+// A thread turns at a junction and would make an L of it, so all three arms are inked alike on top.
+fn paint_tee(pen: Pen, crackle: Crackle, junction: Junction, shot: Shot) {
+  (bar, stem) = junction.tee(crackle, 3)
+  for (color, width) in [("#fff8e8", 12.0), ("#2a2118", 4.0)] {
+    for leg in [bar, stem] {
+      trace_line(pen, shot.pixels_of(leg.points(crackle)))
+      stroke(pen, color, width)
+    }
+  }
 }
 
 fn paint_glow(pen: Pen, radius: F64, glow: F64, shot: Shot) {

@@ -4,7 +4,7 @@ import ../rules/bowl { Bowl }
 import ../rules/camera { Camera, Frame }
 import ../rules/hunt { Hunt }
 import ../rules/timeline
-import ../rules/trail { Spot, Trail }
+import ../rules/trail { Junction, Spot, Trail }
 import ./cooling
 import ./drawing { Pen, trace_circle }
 import ./magnifier
@@ -20,6 +20,7 @@ pub data Scene {
   lens_presence: F64,
   search: Hunt?,
   way_back: Trail?,
+  studied: Junction?,
   aimed_at: Spot?,
   ripple: F64,
   replay_seconds: F64?,
@@ -56,7 +57,7 @@ pub fn Scene.paint(self, pen: Pen, bowl: Bowl, edit painted: Tiles) {
 fn Scene.paint_marks(self, pen: Pen, bowl: Bowl, shot: Shot) {
   search = @search else return
   if @replay_seconds is some(seconds) {
-    cooling.paint(pen, bowl, search.trail, @way_back, seconds, shot)
+    cooling.paint(pen, bowl, search.trail, @way_back, @studied, seconds, shot)
     return
   }
 

@@ -16,6 +16,8 @@ const frame_margin = vec2(2.0, 44.0)
 pub table Label | text: Str         | width: F64 {
   pick          | "your pick"       | 88.0
   first         | "the first crack" | 120.0
+  older         | "older"           | 60.0
+  younger       | "younger"         | 80.0
 }
 
 fn Label.half_size(self) -> Vector { vec2(@width, tag_height) / 2.0 }

@@ -29,9 +29,26 @@ pub fn Junction.older(self) -> Int { min(@from, @to) }
 
 pub fn Junction.younger(self) -> Int { max(@from, @to) }
 
-pub fn Junction.point(self, crackle: Crackle) -> Point {
-  stem = crackle.cracks[@younger()]
-  stem.path[stem.tip_on(:crack(@older()))]
+// Where it is on the older crack.
+pub fn Junction.spot(self, crackle: Crackle) -> Spot {
+  junction_of(crackle.cracks[@younger()], @older()) else panic("a thread's cracks meet")
+}
+
+pub fn Junction.point(self, crackle: Crackle) -> Point { @spot(crackle).point(crackle) }
+
+// The two lines of its T, with arms of up to `reach` steps: the one that runs through, and the
+// stem.
+pub fn Junction.tee(self, crackle: Crackle, reach: Int) -> (Leg, Leg) {
+  tip = crackle.cracks[@younger()].tip_on(:crack(@older()))
+  (
+    @spot(crackle).around(crackle, reach),
+    Spot { rank: @younger(), step: tip }.around(crackle, reach),
+  )
+}
+
+fn Spot.around(self, crackle: Crackle, reach: Int) -> Leg {
+  last = crackle.cracks[@rank].path.size - 1
+  Leg { rank: @rank, from: max(0, @step - reach), to: min(last, @step + reach) }
 }
 
 // What a junction says about another crack, compared with the one that she's on.

@@ -39,3 +39,9 @@ test "by eye, the thread runs through a junction either way, and may come back t
     == [(2, 2, 5), (3, 5, 5), (2, 0, 5), (1, 3, 5)]
   expect trail.misreadings() == [Junction { from: 2, to: 3 }]
 }
+
+test "a junction's T has the older crack running through, whichever way she crossed it" {
+  junction = each(Junction { from: 2, to: 3 }, Junction { from: 3, to: 2 })
+  expect junction.tee(square_dish(), 3)
+    == (Leg { rank: 2, from: 2, to: 8 }, Leg { rank: 3, from: 2, to: 5 })
+}

@@ -6,7 +6,7 @@ import ../rules/moves { hunt_after }
 import ../rules/point { Vector }
 import ../rules/route
 import ../rules/timeline
-import ../rules/trail { Kind, Spot, Trail }
+import ../rules/trail { Junction, Kind, Spot, Trail }
 import ./diary
 import ./easing { ease }
 import ./kiln
@@ -126,6 +126,12 @@ pub fn make_pick() {
   diary.record(:pick)
   lens.put_away()
   replay.play()
+}
+
+pub fn study(junction: Junction) {
+  bowl = kiln.cooled else return
+  replay.study(junction)
+  lens.close_in_on(junction.point(bowl.crackle).place())
 }
 
 pub fn start_over() {

@@ -62,6 +62,10 @@ pub fn put_away() {
 
 pub fn take_in(places: [Vector]) { glide(Camera.around(places, @reading_span), 900ms) }
 
+pub fn close_in_on(place: Vector) {
+  glide(Camera { center: place, span: narrowest_span }, 1200ms)
+}
+
 pub fn center_on(place: Vector) { glide(Camera { ..@sight, center: place }, 700ms) }
 
 // Brings a place to the middle if it's near the lens's edge, so that she can tap her way along.

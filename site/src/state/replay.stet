@@ -1,5 +1,6 @@
 // The replay of the cooling, which tests the viewer's pick.
 import ../rules/timeline { seconds_long }
+import ../rules/trail { Junction }
 import ./kiln
 import ./pings
 
@@ -10,6 +11,9 @@ pub var is_playing = false
 // It stays true if she winds back, since she can't unsee the first crack.
 pub var has_shown_first = false
 
+// The junction that she has chosen from a list, until the replay moves again.
+pub var studied: Junction? = none
+
 pub live is_on = @seconds is not none
 pub live crack_count = Size(kiln.ware.cell_count - 1)
 pub live opened = timeline.progress_at(@seconds else 0.0, @crack_count).opened
@@ -19,6 +23,7 @@ pub live is_over = @seconds == seconds_long
 pub fn play() {
   if not @is_on or @is_over { @seconds = 0.0 }
   @is_playing = true
+  @studied = none
 }
 
 pub fn pause() { @is_playing = false }
@@ -26,12 +31,20 @@ pub fn pause() { @is_playing = false }
 pub fn wind_to(time: F64) {
   pause()
   move_to(time)
+  @studied = none
+}
+
+// Both of its cracks have opened by the end.
+pub fn study(junction: Junction) {
+  wind_to(seconds_long)
+  @studied = junction
 }
 
 pub fn clear() {
   pause()
   @seconds = none
   @has_shown_first = false
+  @studied = none
 }
 
 fn move_to(time: F64) {

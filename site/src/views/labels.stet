@@ -3,7 +3,7 @@ import vectors { vec2 }
 import ../rules/crackle { Crackle }
 import ../rules/point { Point, Vector }
 import ../rules/tags { Label, Subject, Tag, tag_height }
-import ../rules/trail { Trail }
+import ../rules/trail { Junction, Trail }
 import ../state/game
 import ../state/kiln
 import ../state/lens
@@ -39,7 +39,12 @@ pub view Labels() {
 }
 
 fn tags_for(crackle: Crackle, thread: Trail) -> List<Tag> {
-  var subjects = List<Subject>()
+  var subjects = if replay.studied is some(junction) {
+    arms_of(crackle, junction)
+  } else {
+    List<Subject>()
+  }
+
   pick = thread.pin.rank
   if not @is_first_open or pick != 0 {
     subjects.push(subject(crackle, :pick, pick, crackle.cracks[pick].path.size / 2, upward))
@@ -51,6 +56,17 @@ fn tags_for(crackle: Crackle, thread: Trail) -> List<Tag> {
 
   legs = thread.legs + (game.way_back?.legs else [])
   tags.lay_out(subjects, legs.map(leg => pixels_of(leg.points(crackle))), lens.frame)
+}
+
+// "older" goes across the line from the stem, and "younger" beside the stem.
+fn arms_of(crackle: Crackle, junction: Junction) -> List<Subject> {
+  (bar, stem) = junction.tee(crackle, 2)
+  stem_step = if stem.from == 0 { stem.to } else { stem.from }
+  down_stem = crackle.cracks[stem.rank].path[stem_step].place() - junction.point(crackle).place()
+  [
+    subject(crackle, :older, bar.rank, bar.to - 1, -down_stem),
+    subject(crackle, :younger, stem.rank, stem_step, down_stem.perpendicular()),
+  ]
 }
 
 fn subject(crackle: Crackle, label: Label, rank: Int, step: Int, side: Vector) -> Subject {

@@ -45,6 +45,7 @@ fn current_scene() -> Scene {
     lens_presence: lens.presence,
     search: game.search,
     way_back: game.way_back,
+    studied: replay.studied,
     aimed_at: hands.aimed_at,
     ripple: game.ripple,
     replay_seconds: replay.seconds,

@@ -39,6 +39,14 @@ pub view Verdict(search: Hunt) {
       if game.way_back is some(way) {
         <Chain class="way-back" trail={way} title="The shortest way back from your pick"/>
       }
+      <p class="aside reading" role="status">
+        if replay.studied is some(junction) {
+          "{number_of(junction.older())} runs through, so it’s the older. "
+          "{number_of(junction.younger())} stops against it."
+        } else {
+          "Choose a junction to see its T up close."
+        }
+      </p>
     }
   </section>
 }
@@ -101,10 +109,18 @@ view Chain(trail: Trail, title: Str, ...div) {
 }
 
 view Link(junction: Junction) {
-  <span class="junction" class.misread={junction.is_misread()}>
+  live name = "Junction from {number_of(junction.from)} to {number_of(junction.to)}"
+
+  <button
+    class="junction"
+    class.misread={junction.is_misread()}
+    aria-label={if junction.is_misread() { "{@name}, misread" } else { @name }}
+    aria-current={replay.studied == junction}
+    on.click={game.study(junction)}
+  >
     if junction.is_misread() { "misread" }
     <Icon name={icons.arrow_right}/>
-  </span>
+  </button>
 }
 
 fn number_of(rank: Int) -> Text { (rank + 1).with_commas() }

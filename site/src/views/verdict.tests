@@ -1,5 +1,6 @@
 import test_tabs { BoundingBox, BrowserTab, TestColor, css, wait }
 import vectors { vec2 }
+import ../paint/probes { is_near }
 import ../playing {
   blue, bowl_4242, is_pin_at, search_4242_by_eye, spot_past, tap_along, click_spot, drag,
   first_bowl, glass, gold, next_older, red, start_search, text_of, wind_to,
@@ -73,6 +74,17 @@ fn is_covered(tab: BrowserTab, tag: Str, crack: Crack, radius: F64) -> Bool {
   })
 }
 
+// While the closest view is on a junction, the number of the crack that a tag points to.
+fn number_tagged(tab: BrowserTab, crackle: Crackle, junction: Junction, tag: Str) -> Int? {
+  canvas = tab.bounding_box(glass())
+  tip = ["x1", "y1"].map(name => tab.attribute(css("{tag} line"), name)?.to_float() else -1.0)
+  offset = vec2(tip[0] - canvas.width / 2.0, tip[1] - canvas.height / 2.0)
+  scale = 0.94 * min(canvas.width, canvas.height) / 18.0
+  place = junction.point(crackle).place() + offset / scale
+  ranks = [junction.from, junction.to].filter(rank => is_near(crackle, rank, place, 0.1))
+  if ranks is [rank] { rank + 1 } else { none }
+}
+
 // Whether a short row of pixels, well away from the thread, has a line across it.
 fn shows_fine_cracks(tab: BrowserTab) -> Bool {
   greens = List.filled_by(24, x => tab.color_at(glass(), 150.0 + F64(x), 250.0).g)
@@ -137,9 +149,29 @@ test "by eye, she wins in spite of a misreading, which is marked once the first 
   expect tab.count(css(".way-back")) == 0
   expect is_ringed(tab, crackle, 76, 142) and not is_ringed(tab, crackle, 142, 29)
 
-  wind_to(tab, "24")
+  tab.click("Play")
+  tab.click("Junction from 76 to 142, misread")
+  wait(2s)
+  junction = Junction { from: 75, to: 141 }
+  expect text_of(tab, ".magnification, .gauges span") == "×36.7|20 °C|2,999 of 2,999 cracks"
+  expect text_of(tab, ".tag-older, .tag-younger") == "older|younger"
+  expect number_tagged(tab, crackle, junction, ".tag-older") == 76
+  expect number_tagged(tab, crackle, junction, ".tag-younger") == 142
+  expect text_of(tab, ".reading") == "76 runs through, so it’s the older. 142 stops against it."
+  expect tab.color_at(glass(), 266.0, 320.0) == TestColor { r: 42, g: 33, b: 24, a: 255 }
+
+  // By the keyboard, and at a junction that she read rightly.
+  tab.press("tab")
+  tab.press("enter")
+  wait(2s)
+  expect number_tagged(tab, crackle, Junction { from: 141, to: 28 }, ".tag-older") == 29
+
+  tab.click("Show all")
+  wait(1s)
   expect colors_along(tab, crackle, 3, 250).all(color => color == blue)
   expect color_on(tab, crackle, 0) == gold
+  wind_to(tab, "10")
+  expect text_of(tab, ".tags text") == "the first crack"
 }
 
 test "by eye, a misreading that she took back doesn't count" {
