@@ -51,10 +51,10 @@ h2 { font: 1.4rem / 1.25 var(--font-heading); }
 .lede { font: 1.3rem / 1.45 var(--font-heading); }
 
 .lesson { display: flex; align-items: center; gap: 1rem; }
-.lesson svg { flex: none; width: 6.5rem; }
-.lesson rect { fill: #a6cdb7; }
-.lesson path { fill: none; stroke: #4b382b; stroke-width: 2; }
-.lesson text { fill: #23352d; font: italic 15px var(--font-heading); }
+.tee { flex: none; width: 6.5rem; }
+.tee rect { fill: #a6cdb7; }
+.tee path { fill: none; stroke: #4b382b; stroke-width: 2; }
+.tee text { fill: #23352d; font: italic 15px var(--font-heading); }
 .lesson figcaption { color: var(--faded); font-size: 0.875rem; }
 
 /* It's tall enough for any of its messages, so that the buttons under it stay still. */
@@ -67,10 +67,12 @@ h2 { font: 1.4rem / 1.25 var(--font-heading); }
 .score dt { color: var(--faded); font-size: 0.7rem; letter-spacing: 0.08em; text-transform: uppercase; }
 .score dd { margin: 0; font: 1.6rem var(--font-heading); }
 
-.pair { display: flex; gap: 0.5rem; }
+.pair { display: flex; flex-wrap: wrap; gap: 0.5rem; }
 .pair button { flex-grow: 1; padding-inline: 0.4rem; }
 .reminders { display: grid; flex: 1; align-content: center; gap: 1rem; }
-.panel .goal { margin-top: auto; text-align: center; }
+.finish { display: grid; gap: 1rem; margin-top: auto; }
+.finish .tee { display: none; }
+.goal { text-align: center; }
 .aside { color: var(--faded); font-size: 0.8rem; }
 
 .replay { display: grid; grid-template-columns: auto 1fr; align-items: center; gap: 0.5rem 0.75rem; }
@@ -207,7 +209,10 @@ h2 { font: 1.4rem / 1.25 var(--font-heading); }
   .plan { top: 0.25rem; right: 0.25rem; width: 14cqmin; }
   .magnification { top: 0.4rem; left: 0.75rem; font-size: 1rem; }
   .lede { font-size: 1.05rem; }
-  .lesson svg { width: 5.5rem; }
+  .tee { width: 5.5rem; }
+  .finish { grid-template-columns: auto minmax(0, 1fr); gap: 0.4rem 0.6rem; align-items: end; }
+  .finish .tee { display: block; grid-row: span 2; }
+  .finish button { padding-inline: 0.4rem; white-space: normal; }
   .note { min-height: 4.75rem; }
   .note h2 + p { margin-top: 0.15rem; font-size: 0.85rem; }
   .score { padding: 0.25rem 0; }

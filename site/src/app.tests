@@ -116,7 +116,7 @@ test "on a phone, she can tap and pinch, and can't pick before she has done anyt
   (tab, crackle) = (start_search(width: 375, height: 667), first_bowl())
   pick = tab.bounding_box("My pin is on the first crack")
   expect pick.y + pick.height <= 667.0 and not tab.overflows_horizontally(css("html"))
-  expect tab.is_disabled("My pin is on the first crack")
+  expect tab.is_disabled("My pin is on the first crack") and tab.is_visible(css(".finish .tee"))
 
   pixel = pixel_of(tab, crackle, next_older(crackle, starting_spot(crackle).rank))
   tab.finger_down(glass(), pixel.x, pixel.y)

@@ -4,7 +4,7 @@ import ../rules/hunt { Event, Hunt }
 import ../state/game
 import ../state/hands
 import ../state/replay
-import ./welcome { Lesson }
+import ./welcome { Lesson, Tee }
 
 table headline(latest: Event) -> Str {
   :dropped             => "Among the finest cracks"
@@ -90,11 +90,15 @@ pub view Guide(search: Hunt) {
         "Drag to pan, and scroll to zoom. Or use the arrow keys, + and −, with Enter to choose."
       </p>
     </div>
-    <p class="aside goal">"Only the first crack meets the rim at both ends."</p>
-    // On a phone this takes the place of the welcome's buttons, which may get a second tap.
-    <button class="primary" disabled={search.latest == :dropped} on.click={game.make_pick()}>
-      <Icon name={icons.flame}/>"My pin is on the first crack"
-    </button>
+    <div class="finish">
+      // A phone has no room for the reminders, so it shows just their picture here.
+      <Tee/>
+      <p class="aside goal">"Only the first crack meets the rim at both ends."</p>
+      // On a phone this takes the place of the welcome's buttons, which may get a second tap.
+      <button class="primary" disabled={search.latest == :dropped} on.click={game.make_pick()}>
+        <Icon name={icons.flame}/>"My pin is on the first crack"
+      </button>
+    </div>
   </section>
 }
 

@@ -1,10 +1,12 @@
-import test_tabs { BoundingBox, BrowserTab, TestColor, css, wait }
+import test_tabs { BoundingBox, BrowserTab, TestColor, css, open_tab, wait }
 import vectors { vec2 }
 import ../paint/probes { is_near }
 import ../playing {
   blue, bowl_4242, is_pin_at, search_4242_by_eye, spot_past, tap_along, click_spot, drag,
   first_bowl, glass, gold, next_older, red, start_search, text_of, wind_to,
 }
+import ../rules/bowl { cool }
+import ../rules/camera { Camera }
 import ../rules/crackle { Crack, Crackle }
 import ../rules/point { Vector, direction }
 import ../rules/route { starting_spot }
@@ -63,13 +65,13 @@ fn is_ringed(tab: BrowserTab, crackle: Crackle, from: Int, to: Int) -> Bool {
   colors.count(color => color.r > color.g + 60) >= 10
 }
 
-// Whether a tag's box comes within half a seam of a crack, while all of a bowl shows.
-fn is_covered(tab: BrowserTab, tag: Str, crack: Crack, radius: F64) -> Bool {
+// Whether a tag's box comes within half a seam of a crack.
+fn is_covered(tab: BrowserTab, tag: Str, crack: Crack, sight: Camera) -> Bool {
   (canvas, box) = (tab.bounding_box(glass()), tab.bounding_box(css("{tag} rect")))
   middle = vec2(canvas.x + canvas.width / 2.0, canvas.y + canvas.height / 2.0)
-  scale = 0.94 * min(canvas.width, canvas.height) / (2.2 * radius)
+  scale = 0.94 * min(canvas.width, canvas.height) / sight.span
   crack.path.any(point => {
-    pixel = middle + point.place() * scale
+    pixel = middle + (point.place() - sight.center) * scale
     box.overlaps(BoundingBox { x: pixel.x - 3.5, y: pixel.y - 3.5, width: 7.0, height: 7.0 })
   })
 }
@@ -206,6 +208,52 @@ test "by eye, a crack may be listed twice, and a wrong pick is shown the way bac
   expect text_of(tab, ".lineage .crack, .misread") == "1,717|misread|2,793|1,717|521"
   expect text_of(tab, ".way-back .crack") == "521|142|29|5|3|2|1"
   expect text_of(tab, ".tags text") == "your pick|the first crack"
-  expect not is_covered(tab, ".tag-first", crackle.cracks[0], 300.0)
-  expect not is_covered(tab, ".tag-pick", crackle.cracks[520], 300.0)
+  expect not is_covered(tab, ".tag-first", crackle.cracks[0], Camera.whole(300.0))
+  expect not is_covered(tab, ".tag-pick", crackle.cracks[520], Camera.whole(300.0))
+}
+
+// Whether all of it is in a phone's window.
+fn is_on_screen(box: BoundingBox) -> Bool {
+  box.x >= 0.0 and box.y >= 0.0 and box.x + box.width <= 390.5 and box.y + box.height <= 800.5
+}
+
+test "on a phone and the largest bowl, she can see the T and reach the whole way back" {
+  set_time_limit(300s)
+  (tab, crackle) = (open_tab("/?ware=sky&number=3"), cool(:sky, 3).crackle)
+  tab.resize(390, 800)
+  tab.set_frame_rate(4)
+  tab.set_reduced_motion(true)
+  wait(1s)
+  tab.click("Take the magnifier")
+  wait(1s)
+  expect tab.is_visible(css(".finish .tee")) and is_on_screen(tab.bounding_box(css(".finish .tee")))
+  expect tab.bounding_boxes(css("button")).all(is_on_screen)
+  tab.click("Hint")
+  tab.click("My pin is on the first crack")
+  wind_to(tab, "6")
+  numbers = [14_377, 4_810, 410, 107, 19, 10, 3, 1]
+  expect text_of(tab, ".way-back .crack") == "14,377|4,810|410|107|19|10|3|1"
+  expect not is_covered(tab, ".tag-first", crackle.cracks[0], Camera.whole(660.0))
+  expect not is_covered(tab, ".tag-pick", crackle.cracks[14_376], Camera.whole(660.0))
+
+  for i in 1..numbers.size {
+    (younger, older) = (numbers[i - 1], numbers[i])
+    button = "Junction from {younger.with_commas()} to {older.with_commas()}"
+    tab.click(button)
+    wait(500ms)
+    expect is_on_screen(tab.bounding_box(button))
+    junction = Junction { from: younger - 1, to: older - 1 }
+    for (tag, number) in [(".tag-older", older), (".tag-younger", younger)] {
+      expect number_tagged(tab, crackle, junction, tag) == number
+      close = Camera { center: junction.point(crackle).place(), span: 18.0 }
+      expect not is_covered(tab, tag, crackle.cracks[number - 1], close)
+    }
+  }
+
+  for button in ["Fire another bowl", "Copy link", "Play", "Start over", "Show all"] {
+    tab.hover(button)
+    expect is_on_screen(tab.bounding_box(button))
+  }
+
+  expect not tab.overflows_horizontally(css(".panel"))
 }

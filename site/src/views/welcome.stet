@@ -30,19 +30,24 @@ pub view Welcome() {
 
 pub view Lesson() {
   <figure class="lesson">
-    <svg
-      viewBox="0 0 120 104"
-      role="img"
-      aria-label="A younger crack stops against an older one, in a T"
-    >
-      <rect width="120" height="104" rx="10"/>
-      <path d="M0 36 L18 32 L40 34 L62 31 L85 33 L104 28 L120 29 M40 34 L41 50 L37 68 L39 86 L34 104"/>
-      <text x="58" y="22">"older"</text>
-      <text x="47" y="74">"younger"</text>
-    </svg>
+    <Tee/>
     <figcaption>
       "A crack stops when it meets an older one. So at every T, "
       <strong>"the line that runs through is the older."</strong>
     </figcaption>
   </figure>
+}
+
+pub view Tee() {
+  <svg
+    class="tee"
+    viewBox="0 0 120 104"
+    role="img"
+    aria-label="A younger crack stops against an older one, in a T"
+  >
+    <rect width="120" height="104" rx="10"/>
+    <path d="M0 36 L18 32 L40 34 L62 31 L85 33 L104 28 L120 29 M40 34 L41 50 L37 68 L39 86 L34 104"/>
+    <text x="58" y="22">"older"</text>
+    <text x="47" y="74">"younger"</text>
+  </svg>
 }
