@@ -57,6 +57,7 @@ pub fn Hunt.choose(edit self, crackle: Crackle, spot: Spot) {
   spec is_younger = crackle.cracks[spot.rank].ends_on(:crack(held))
   spec is_crossing = is_way_back or (is_younger and old @is_by_eye())
   claim @trail.kind == old @trail.kind
+  claim if (old @trail).is_on(crackle) { @trail.is_on(crackle) }
   claim if spot.rank == held or is_crossing { @trail.pin == spot } else { @trail == old @trail }
   claim @junction_count() == old @junction_count() + if is_crossing { 1 } else { 0 }
   claim @earlier == if is_crossing { old @earlier + [old @trail] } else { old @earlier }

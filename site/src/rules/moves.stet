@@ -11,13 +11,14 @@ pub Move is Json
 
 pub fn hunt_after(crackle: Crackle, start: Spot, moves: [Move]) -> Hunt {
   require start.is_on(crackle)
-  claim result.trail.pin.is_on(crackle)
+  claim result.trail.is_on(crackle)
+  claim result.is_by_eye() == (moves.first() == :go_by_eye)
 
   kind: Kind = if moves.first() == :go_by_eye { :by_eye } else { :guided }
   var hunt = Hunt(start, kind: kind)
   for move in moves {
-    invariant hunt.trail.pin.is_on(crackle)
-    invariant every trail in hunt.earlier { trail.pin.is_on(crackle) }
+    invariant hunt.trail.is_on(crackle) and hunt.trail.kind == kind
+    invariant every trail in hunt.earlier { trail.is_on(crackle) }
     invariant if hunt.latest is :chose_apart(spot) { spot.is_on(crackle) }
 
     match move {

@@ -1,6 +1,6 @@
 // The way back to the first crack, and where to start looking for it.
 import ./crackle { Crack, Crackle, Wall }
-import ./trail { Spot, Trail, junction_of }
+import ./trail { Spot, Trail, ends_on, junction_of }
 
 // For each crack, the fewest junctions that lead from it to the first.
 pub fn junctions_to_first(crackle: Crackle) -> List<Int> {
@@ -35,15 +35,42 @@ spec fn is_one_further(crack: Crack, count: Int, counts: [Int]) -> Bool {
 pub fn way_back(crackle: Crackle, pick: Spot) -> Trail {
   require pick.is_on(crackle)
 
+  // It's a real way: from her pick to the first crack, each crack ends on the next.
+  spec legs = result.legs
+  claim legs[0].rank == pick.rank and legs[legs.size - 1].rank == 0
+  claim every i in 1..legs.size { ends_on(crackle, legs[i - 1].rank, legs[i].rank) }
+
+  // With `none_is_shorter`, this says that no way has fewer junctions.
+  spec fewest = junctions_to_first(crackle)
+  claim legs.size - 1 == fewest[pick.rank]
+
+  // Where a crack's other end is as near, that's on a younger crack.
+  claim every i in 1..legs.size {
+    every other in 0..legs[i].rank {
+      if ends_on(crackle, legs[i - 1].rank, other) { fewest[other] > fewest[legs[i].rank] }
+    }
+  }
+
   counts = junctions_to_first(crackle)
   var way = Trail(pick)
   while way.pin.rank != 0 {
+    invariant way.legs.size - 1 + counts[way.pin.rank] == counts[pick.rank]
+
     crack = crackle.cracks[way.pin.rank]
     junction = junction_of(crack, nearer_end(crack, counts)) else panic("it ends on that crack")
     _ = way.follow(crackle, junction)
   }
 
   way
+}
+
+// Any list of cracks that leads to the first, each ending on the next, is at least as long.
+pub proof fn none_is_shorter(crackle: Crackle, ranks: [Int]) {
+  require ranks.size > 0 and ranks[ranks.size - 1] == 0 and crackle.cracks.size > 0
+  require every i in 1..ranks.size { ends_on(crackle, ranks[i - 1], ranks[i]) }
+  claim junctions_to_first(crackle)[ranks[0]] <= ranks.size - 1
+
+  if ranks.size > 1 { none_is_shorter(crackle, ranks[1..]) }
 }
 
 // Of the cracks that this one ends on, the one that's nearer the first, or in a tie the older.

@@ -81,6 +81,18 @@ pub fn Trail.new(start: Spot, kind: Kind = :guided) -> Trail {
   Trail { kind, legs: [leg], pin: start, entry: start.step }
 }
 
+// Her pin is on the bowl, and each crack of the thread meets the next at a junction.
+pub spec fn Trail.is_on(self, crackle: Crackle) -> Bool {
+  @pin.is_on(crackle) and every i in 1..@legs.size {
+    ends_on(crackle, @legs[i - 1].rank, @legs[i].rank)
+      or ends_on(crackle, @legs[i].rank, @legs[i - 1].rank)
+  }
+}
+
+pub spec fn ends_on(crackle: Crackle, stem: Int, wall: Int) -> Bool {
+  crackle.cracks.get(stem) is some(crack) and crack.ends_on(:crack(wall))
+}
+
 pub fn Trail.junctions(self) -> List<Junction> {
   claim result.size == @legs.size - 1
   claim every i, junction in result {
@@ -92,6 +104,19 @@ pub fn Trail.junctions(self) -> List<Junction> {
 
 pub fn Trail.misreadings(self) -> List<Junction> {
   @junctions().filter(junction => junction.is_misread())
+}
+
+// A junction is marked exactly when the glaze shows that she went the wrong way: the crack that she
+// went on to is the one that stops there.
+pub proof fn marks_are_fair(crackle: Crackle, trail: Trail) {
+  require trail.is_on(crackle)
+  claim every junction in trail.junctions() {
+    junction.is_misread() == ends_on(crackle, junction.to, junction.from)
+      and ends_on(crackle, junction.younger(), junction.older())
+  }
+
+  claim trail.misreadings()
+    == trail.junctions().filter(junction => ends_on(crackle, junction.to, junction.from))
 }
 
 pub fn read_junction(crackle: Crackle, held: Int, spot: Spot) -> Reading {
@@ -140,6 +165,11 @@ pub fn Trail.follow(edit self, crackle: Crackle, spot: Spot) -> Reading {
   require @pin.is_on(crackle) and spot.is_on(crackle)
   claim result == read_junction(crackle, old @pin.rank, spot)
   claim @kind == old @kind
+  claim if (old self).is_on(crackle) { @is_on(crackle) }
+
+  // The thread gains the crack that she crosses to, and keeps those that it had.
+  claim @legs.size == old @legs.size + if @pin.rank == old @pin.rank { 0 } else { 1 }
+  claim every i, leg in old @legs { @legs[i].rank == leg.rank }
   claim if result is :same | :older(_) or (result is :younger(_) and @kind == :by_eye) {
     @pin == spot
   } else {
