@@ -13,8 +13,7 @@ pub view Welcome() {
     <Lesson/>
     <div class="choice">
       <p class="aside">
-        "The magnifier marks each tap at once. By eye, there are no hints, and nothing is marked "
-        "until the replay."
+        "The magnifier marks each tap at once. By eye, only the replay does, and there are no hints."
       </p>
       <div class="pair">
         <button class="primary" disabled={kiln.cooled is none} on.click={game.begin(:guided)}>
