@@ -34,7 +34,7 @@ pub view Verdict(search: Hunt) {
       <Chain
         class="lineage"
         trail={search.trail}
-        title="Your thread, by the order in which its cracks opened"
+        title="Your thread. Cracks are numbered in the order in which they opened."
       />
       if game.way_back is some(way) {
         <Chain class="way-back" trail={way} title="The shortest way back from your pick"/>

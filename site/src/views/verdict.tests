@@ -206,6 +206,8 @@ test "by eye, a crack may be listed twice, and a wrong pick is shown the way bac
   expect text_of(tab, ".note h2, .score dd") == "Yours was crack no. 521|3|1|By eye"
   expect text_of(tab, ".note p").starts_with("The first, in gold, was 6 junctions further back.")
   expect text_of(tab, ".lineage .crack, .misread") == "1,717|misread|2,793|1,717|521"
+  expect text_of(tab, ".lineage .aside")
+    == "Your thread. Cracks are numbered in the order in which they opened."
   expect text_of(tab, ".way-back .crack") == "521|142|29|5|3|2|1"
   expect text_of(tab, ".tags text") == "your pick|the first crack"
   expect not is_covered(tab, ".tag-first", crackle.cracks[0], Camera.whole(300.0))
