@@ -126,6 +126,9 @@ pub spec fn Crackle.has_point(self, anchor: Anchor, point: Point) -> Bool {
   path_of(@rim, @cracks, anchor.wall).get(anchor.step) == point
 }
 
+// Whether a crack ends here.
+pub fn Crackle.has_junction(self, anchor: Anchor) -> Bool { @junctions.has(anchor) }
+
 // Whether a new crack could end here. Two Ts that were side by side would read as a crossing.
 pub fn Crackle.has_room_at(self, anchor: Anchor) -> Bool {
   point_at(@rim, @cracks, anchor) is not none
