@@ -112,6 +112,8 @@ fn look_closely(tab: BrowserTab, place: Vector) {
     if half.length() > 12.0 { drag(tab, middle + half, middle - half) }
   }
 
+  // The keys leave a ring in the middle, whose light would cover the crack.
+  tab.focus("Find my pin")
   wait(2500ms)
 }
 

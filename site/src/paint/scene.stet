@@ -3,8 +3,9 @@ import browser
 import ../rules/bowl { Bowl }
 import ../rules/camera { Camera, Frame }
 import ../rules/hunt { Hunt }
+import ../rules/light { Light }
 import ../rules/timeline
-import ../rules/trail { Junction, Spot, Trail }
+import ../rules/trail { Junction, Trail }
 import ./cooling
 import ./drawing { Pen, trace_circle }
 import ./magnifier
@@ -21,7 +22,7 @@ pub data Scene {
   search: Hunt?,
   way_back: Trail?,
   studied: Junction?,
-  aimed_at: Spot?,
+  light: Light?,
   ripple: F64,
   replay_seconds: F64?,
 }
@@ -62,10 +63,11 @@ fn Scene.paint_marks(self, pen: Pen, bowl: Bowl, shot: Shot) {
   }
 
   crackle = bowl.crackle
+  if @light is some(light) { thread.paint_light(pen, crackle, light, shot) }
   thread.paint_hunt(pen, crackle, search, shot)
   thread.paint_ripple(pen, shot.pixel_of(search.trail.pin.point(crackle)), @ripple)
-  if @aimed_at is some(spot) {
-    thread.paint_ring(pen, shot.pixel_of(spot.point(crackle)), 7.0, "#2a2118")
+  if @light is some(light) {
+    thread.paint_ring(pen, shot.pixel_of(light.ring.point(crackle)), 7.0, "#2a2118")
   }
 }
 

@@ -3,6 +3,7 @@
 import browser
 import ../rules/crackle { Crackle }
 import ../rules/hunt { Hunt }
+import ../rules/light { Light }
 import ../rules/point { Vector }
 import ../rules/trail { Leg, Spot }
 import ./drawing { Pen, stroke, trace_circle, trace_line }
@@ -11,6 +12,20 @@ import ./shots { Shot }
 pub const gold = "#ffc83d"
 pub const vermilion = "#d6402b"
 pub const cobalt = "#2159c9"
+const magenta = "#c915c9"
+
+// It goes under the other marks, and is wider, so that it shows beside them and hides none.
+pub fn paint_light(pen: Pen, crackle: Crackle, light: Light, shot: Shot) {
+  line = light.line(crackle, shot.camera.pixels_per_millimeter(shot.frame))
+  pen.save()
+
+  // A round end would spill across the crack that this one stops on.
+  pen.line_cap = :butt
+  trace_line(pen, line.map(place => shot.camera.to_screen(shot.frame, place)))
+  stroke(pen, magenta, 10.0)
+  stroke(pen, "#ffffff", 5.5)
+  pen.restore()
+}
 
 pub fn paint_hunt(pen: Pen, crackle: Crackle, hunt: Hunt, shot: Shot) {
   pin = shot.pixel_of(hunt.trail.pin.point(crackle))

@@ -2,6 +2,7 @@
 import ../rules/aim
 import ../rules/bowl { Ware }
 import ../rules/hunt { Hunt }
+import ../rules/light { Light }
 import ../rules/moves { hunt_after }
 import ../rules/point { Vector }
 import ../rules/route
@@ -78,6 +79,14 @@ pub fn spot_at(pixel: Vector, reach_in_pixels: F64) -> Spot? {
   reach = reach_in_pixels / lens.sight.pixels_per_millimeter(lens.frame)
   place = lens.sight.to_bowl(lens.frame, pixel)
   aim.spot_near(bowl.crackle, current.trail.pin.rank, place, reach, kind: current.trail.kind)
+}
+
+// The light on the spot that a tap on this pixel would choose.
+pub fn light_at(pixel: Vector, reach_in_pixels: F64) -> Light? {
+  ring = try spot_at(pixel, reach_in_pixels)
+  bowl = try kiln.cooled
+  current = try @search
+  Light.around(bowl.crackle, ring, lens.sight.to_bowl(lens.frame, pixel), current.trail.kind)
 }
 
 pub fn choose(spot: Spot) {

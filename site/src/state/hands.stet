@@ -1,8 +1,8 @@
 // What the pointer, fingers and keys do on the canvas.
 import vectors { vec2 }
 import extra/gestures
+import ../rules/light { Light }
 import ../rules/point { Vector }
-import ../rules/trail { Spot }
 import ./game
 import ./lens
 
@@ -17,11 +17,11 @@ var pointers = gestures.Pointers()
 var taps = gestures.Taps()
 var aim = Aim.nowhere
 
-// The spot that a click, or Enter, would choose.
-pub live aimed_at: Spot? = match @aim {
+// Its ring is the spot that a click, or Enter, would choose.
+pub live light: Light? = match @aim {
   :nowhere => none
-  :mouse(pixel) => game.spot_at(pixel, mouse_reach)
-  :middle => game.spot_at(lens.frame.middle(), key_reach)
+  :mouse(pixel) => game.light_at(pixel, mouse_reach)
+  :middle => game.light_at(lens.frame.middle(), key_reach)
 }
 
 // A canvas that has gone never hears its pointers lift, so each new one starts with this.
@@ -84,7 +84,7 @@ pub fn press_key(event: KeyEvent) {
     lens.follow(gestures.Motion { ..motion, dx: motion.dx / 4.0, dy: motion.dy / 4.0 })
   } else if event.key == "Enter" and not event.repeat {
     // Enter only chooses a crack that she has seen ringed.
-    if @aimed_at is some(spot) { game.choose(spot) }
+    if @light is some(light) { game.choose(light.ring) }
     if @aim == :nowhere { @aim = :middle }
   }
 }

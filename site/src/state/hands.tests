@@ -7,6 +7,7 @@ import ../playing {
 }
 import ../rules/point { direction }
 import ../rules/route { starting_spot }
+import ../rules/trail { Spot }
 
 with test_tabs
 

@@ -46,7 +46,7 @@ fn current_scene() -> Scene {
     search: game.search,
     way_back: game.way_back,
     studied: replay.studied,
-    aimed_at: hands.aimed_at,
+    light: hands.light,
     ripple: game.ripple,
     replay_seconds: replay.seconds,
   }

@@ -34,7 +34,7 @@ pub view Stage() {
 view Glass() {
   <canvas
     id="glass"
-    class.aiming={hands.aimed_at is not none}
+    class.aiming={hands.light is not none}
     tabindex="0"
     role="application"
     aria-label="The bowl. The arrow keys pan, plus and minus zoom, and Enter chooses a crack."
