@@ -13,6 +13,19 @@ pub data Light { ring: Spot, from: Int, to: Int }
 pub fn Light.around(crackle: Crackle, ring: Spot, pointed: Vector, kind: Kind) -> Light {
   require ring.is_on(crackle)
 
+  // There's always something to light, and it's part of the ringed crack, at the ring.
+  spec size = crackle.cracks[ring.rank].path.size
+  claim result.ring == ring
+  claim 0 <= result.from <= ring.step <= result.to < size and result.from < result.to
+  claim if kind == :guided { result.from == 0 and result.to == size - 1 }
+
+  // By eye, it never runs through a point where another crack stops.
+  claim if kind == :by_eye {
+    every stem in crackle.cracks {
+      not result.runs_through(stem.start) and not result.runs_through(stem.end)
+    }
+  }
+
   path = crackle.cracks[ring.rank].path
   last = path.size - 1
   if kind == :guided { return Light { ring, from: 0, to: last } }
@@ -27,6 +40,10 @@ pub fn Light.around(crackle: Crackle, ring: Spot, pointed: Vector, kind: Kind) -
   }
 
   Light { ring, from, to }
+}
+
+spec fn Light.runs_through(self, anchor: Anchor) -> Bool {
+  anchor.wall == :crack(@ring.rank) and @from < anchor.step < @to
 }
 
 fn is_junction(crackle: Crackle, rank: Int, step: Int) -> Bool {
