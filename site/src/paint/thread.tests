@@ -1,3 +1,4 @@
+import json
 import test_tabs { BrowserTab, TestColor, css, open_tab, wait }
 import vectors { vec2 }
 import ../playing {
@@ -5,6 +6,8 @@ import ../playing {
   open_bowl, pixel_of, progress, red, tap_along, text_of, wind_to,
 }
 import ../rules/bowl { Ware, cool }
+import ../rules/moves { Move }
+import ../rules/point { direction }
 import ../rules/route { starting_spot }
 
 with test_tabs
@@ -168,6 +171,33 @@ test "the keys light the crack that Enter chooses" {
   expect any step in 0..crackle.cracks[520].path.size {
     is_pin_at(tab, crackle, Spot { rank: 520, step })
   }
+}
+
+test "all round a junction, the crack that's lit is the one that a click or Enter then chooses" {
+  set_time_limit(300s)
+  (tab, crackle) = (begin(each("Take the magnifier", "Search by eye")), bowl_4242())
+  arms = [Spot { rank: 1493, step: 2 }, Spot { rank: 1716, step: 0 }]
+  var chosen = Set<Int>()
+  for i in 0..8 {
+    point_at(tab, pixel_of(tab, crackle, arms[0]) + direction(2.4 * F64(i)) * F64(i))
+    [lit] = arms.filter(arm => not is_unlit(tab, crackle, arm)) else panic("just one is lit")
+    if i % 2 == 0 {
+      tab.pointer_down()
+      tab.pointer_up()
+    } else {
+      tab.press("enter")
+    }
+
+    wait(1s)
+    kept = json.decode<Map<Text, List<Move>>>(tab.stored(:session, "moves") else "")
+    expect kept.get("celadon 4242") is some(moves)
+      and moves.size > i
+      and moves.last() is some(:choose(rank, _))
+      and rank == lit.rank
+    chosen.add(lit.rank)
+  }
+
+  expect chosen.size == 2
 }
 
 test "a younger crack is lit without a misreading, but nothing is in a drag or after her pick" {
