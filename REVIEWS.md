@@ -1,0 +1,68 @@
+# Reviews
+
+## 2027-01-08, at defe36f
+
+Each bug was seen in the built site, in Chromium. Unless it says otherwise, the bowl is celadon
+no. 4242 in a window of 1280 by 800, and cracks are numbered as the verdict shows them.
+
+### Bugs, worst first
+
+**1. Back can show a verdict for a search that she hasn't picked, or a search that ignores her.**
+It takes one link, opened twice in one tab, with Chromium's back/forward cache on, as it is by default.
+- Input: open the link, take the magnifier, take a hint and pick. Once the first crack shows, go to
+  another page, and open the link again. Press Start over and "Search by eye", and tap 2,793. Go
+  Back twice.
+  - Right: her search by eye, with Junctions 1 and nothing marked. README.md says that a search lasts
+    through Back and Forward, and that by eye nothing is marked until she picks.
+  - Seen: the replay, with "Yours was crack no. 2,793", Misread 1 and the way back. Start over then
+    erases that unpicked search without asking.
+- Input: open the link, take the magnifier and tap 1,494. Go to another page, open the link again,
+  and pick. Go Back twice.
+  - Right: her verdict.
+  - Seen: the search, with "Older!" and Junctions 1. Cracks light up, but a click on one, Hint and
+    Step back all do nothing, and nothing says why. A reload brings the verdict.
+
+**2. After a click on Step back, Enter takes off another junction while a crack is lit.**
+- Input: guided, click 1,494, then 76, then Step back. Point at 76, which is ringed and lit, and
+  press Enter.
+- Right: her pin goes to 76, and Junctions is 2. TICKET.md says that the lit crack "is always the one
+  that a click or Enter would then choose", and the panel says "Enter to choose". Pointing and then
+  Enter does choose it if she hasn't just pressed that button.
+- Seen: her pin goes back to the start, and Junctions is 0. Step back has no redo.
+- With a crack lit, Enter also switches the sound after a click on Sound, zooms after Zoom in, and
+  asks "Forget this search?" again after "Keep searching". After Zoom in, the arrow keys don't pan.
+
+**3. At the edge of the lens, a click can choose a crack that she can't see.** This one is small.
+- Input: guided, where the magnifier drops, point at (454, 361) in the window, which is about
+  4 pixels inside the brass. Click.
+- Right: no choice, or a ring and a light that show it first, which is what TICKET.md has them for.
+- Seen: no ring, no light and no crack there. The click chooses 1,586, which lies outside the glass,
+  and says "That one doesn't meet yours". It was so at 2 of 60 points round the edge.
+
+### For the owner to decide
+
+README.md names each of these gaps.
+- **After an arrow key, a click can choose a crack that isn't lit, and cost a misreading.** Guided,
+  point at 2,793, press Left and Right, and click without moving the mouse. Her own 1,717 is lit,
+  but she gets "That one is younger" and Misread 1, for good. It's the same if she scrolls before
+  the click. The ticket's first must-hold rules this out.
+- **By eye, the light stops at every junction,** though the ticket has it stop only where its crack
+  ends. That keeps it from telling age. But zoomed right out, it's often just a blot inside the
+  ring, so she can't tell which crack she'll get, and that's one of the ticket's two reasons for it.
+- **By eye, a tap can tell her which line runs through a T.** At the start, a tap on 1,717 beyond
+  2,793 gives "Still the same crack", where a tap on another arm gives "Through a junction". With
+  Step back, she can test any T of her own crack at no cost. The ticket for searching by eye asked
+  both for those taps and that only the glaze should tell age. README.md names this gap as of today.
+
+### Tried, with nothing wrong
+
+- 5,100 bowls, cooled natively: celadon 50,000 to 53,999, ivory to 50,599 and sky to 50,499. All
+  finished, the slowest in 1.4 s. No crack left its bowl, and every start had a way back.
+- 30 random searches of up to 40 moves, of both kinds, on five bowls of all three wares, opened as
+  saved searches. The verdict's thread, counts, marks and way back matched a separate model.
+- Two different bowls through Back and Forward, Back while Start over is asking, and odd addresses.
+- What a second tap would hit, after the welcome, the pick and both dialogs, in nine sizes of window.
+- On three sizes of phone, a pinch down to one point, and the labels at all seven junctions of the way
+  back on sky no. 3.
+
+Not tried: other browsers, a real touch screen, and listening to the sound.
