@@ -66,3 +66,54 @@ README.md names each of these gaps.
   back on sky no. 3.
 
 Not tried: other browsers, a real touch screen, and listening to the sound.
+
+## 2027-01-08, a second look, at 3a66350
+
+The code is the same, so the three bugs above still stand. This review looked elsewhere, again in
+the built site in Chromium, with the same bowl, window and numbering. Both new bugs are small.
+
+### Bugs, worst first
+
+**4. A slowish double click counts as two, and the second falls on a crack that she never aimed at.**
+- Input: in either search, click 1,494 at (851, 356) in the window. Then double-click 76 at
+  (1020, 370), with 400 ms between the clicks and the mouse still. Windows and macOS take up to
+  about 500 ms for a double click by default.
+- Right: her pin is on 76, and Junctions is 2. README.md says "A double tap counts as one", and
+  that's what happens with up to 320 ms between the clicks.
+- Seen, with 360, 400 and 450 ms: the first click sets the lens gliding, and the second chooses 18,
+  which has slid under the pointer. Her pin is on 18, and Junctions is 3. At (1060, 370), guided,
+  her right answer ends in "That one doesn't meet yours".
+- With reduced motion the lens jumps. There, after a click on 521, it went wrong at 13 of 18 points
+  along 142 in the outer half of the lens.
+
+**5. In a high-contrast theme, the Sound button can't be seen while the sound is on.**
+- Input: open any bowl with `forced-colors: active`, as Windows' contrast themes set it. This was
+  emulated, in both light and dark.
+- Right: the button shows, as "Other bowls" does beside it. It's the page's only way to mute it.
+- Seen: a blank. Its icon and border are white on white, or black on black. The sound starts on, so
+  that's how she finds it. A click on the blank works, and the button shows while the sound is off.
+
+### For the owner to decide
+
+- **Pressing Enter too often on Step back can cost a misreading.** Guided, click 1,494 and 76 as in
+  bug 4, then click Step back and press Enter three times, 180 ms apart. The first reaches the start
+  and hands the keys to the bowl, the second shows the ring, and the third chooses 2,793 as it glides
+  past. Misread is 1, for good. Enter did choose the ringed crack, but she was only stepping back.
+- **With the browser zoomed far in, there's no bowl.** A window of 320 by 200, which is 1280 by 800
+  at 400%, is all panel, and the canvas is 0 pixels wide. At 427 by 267, or 300%, it's 107 wide.
+
+### Tried, with nothing wrong
+
+- The proved rules, on the page's own JavaScript: 90 bowls of all three wares, with nos. 1 and
+  99,999, read from its worker and checked by separate code. Every tip was on the rim or an older
+  crack, only the first ran from rim to rim, no lines crossed, and every junction was a T within
+  README.md's 27° and 45°. Stress wasn't worked out again.
+- About 2,300 random clicks, keys, drags, emulated pinches, resizes, Backs and Forwards, with motion
+  on. Nothing threw, and each of 53 reloads kept the message and the counts.
+- A worker script that's missing, cut off or not a script, and firing a bowl while offline.
+- Firing 15 sky chargers in a rush and going Back through them, and memory over 13 bowls in one tab.
+- A second tap after Step back, Hint and "Start a new thread there", in 14 sizes of window.
+- A drag let go over the panel, a second mouse button during a press, and the glaze after Start over
+  in the middle of a replay.
+
+Still not tried: other browsers, a real touch screen, and listening to the sound.
