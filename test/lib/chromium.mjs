@@ -9,6 +9,7 @@ import path from "node:path";
 const { SITE, CHROME, CHROME_PATH } = process.env;
 
 const server = http.createServer((request, response) => {
+  if (request.url === "/elsewhere") return response.end("Another page");
   const name = request.url.startsWith("/?") ? "index.html" : request.url;
   fs.readFile(path.join(SITE, name), (error, body) => {
     const type = name.endsWith(".js") ? "text/javascript" : "text/html";
@@ -53,28 +54,37 @@ export async function inTab(addHelpers, steps) {
   try {
     const { targetId } = await send("Target.createTarget", { url: "about:blank" });
     const { sessionId } = await send("Target.attachToTarget", { targetId, flatten: true });
+    const command = (method, params = {}) => send(method, params, sessionId);
     const run = async expression => {
       const options = { expression, awaitPromise: true, returnByValue: true };
-      return (await send("Runtime.evaluate", options, sessionId)).result.value;
+      return (await command("Runtime.evaluate", options)).result.value;
     };
 
     const visit = async address => {
       const loaded = heard("Page.loadEventFired");
       const url = `http://127.0.0.1:${server.address().port}${address}`;
-      await send("Page.navigate", { url }, sessionId);
+      await command("Page.navigate", { url });
       await loaded;
     };
 
     const click = async ({ x, y }) => {
       for (const type of ["mousePressed", "mouseReleased"]) {
-        await send("Input.dispatchMouseEvent", { type, x, y, button: "left" }, sessionId);
+        await command("Input.dispatchMouseEvent", { type, x, y, button: "left" });
       }
     };
 
-    await send("Page.enable", {}, sessionId);
+    // -1 is Back, and 1 is Forward. A page that comes out of the cache has no load event.
+    const go = async offset => {
+      const arrived = heard("Page.frameNavigated");
+      const { currentIndex, entries } = await command("Page.getNavigationHistory");
+      await command("Page.navigateToHistoryEntry", { entryId: entries[currentIndex + offset].id });
+      return { wasCached: (await arrived).params.type === "BackForwardCacheRestore" };
+    };
+
+    await command("Page.enable");
     const source = `(${addCommonHelpers})(); (${addHelpers})()`;
-    await send("Page.addScriptToEvaluateOnNewDocument", { source }, sessionId);
-    await steps({ run, visit, click });
+    await command("Page.addScriptToEvaluateOnNewDocument", { source });
+    await steps({ run, visit, click, go, command });
     process.exitCode = 0;
   } catch (error) {
     console.error(error.message);
