@@ -83,4 +83,13 @@ await inTab(addHelpers, async ({ run, visit, click, go, command }) => {
   assert.equal(await textOf(".panel button"), "Take the magnifier|Search by eye");
   await press("Take the magnifier");
   assert.equal(await news(), "Among the finest cracks|0|0|0");
+
+  // Forward is the same, and a reload wouldn't keep her waiting for a replay that she had left.
+  await press("Hint");
+  await run("press('My pin is on the first crack'); windTo(0)").then(settle);
+  assert.equal(await news(), "Back into the fire");
+  await goTwice(1);
+  assert.equal(await news(), "Yours was crack no. 1,717|0|0|1");
+  await goTwice(-1);
+  assert.equal(await news(), "Yours was crack no. 1,717|0|0|1");
 });
