@@ -6,11 +6,23 @@ import ../rules/moves { Move }
 import ../rules/trail { Kind }
 import ./kiln
 
-live by_bowl = storage.slot("moves", Map<Text, List<Move>>(), area: :session, shows_notice: false)
+// Back or Forward can bring this page out of the browser's cache, after another page of the tab has
+// written here.
+pub var outside_changes = 0
+
+live by_bowl = storage.slot(
+  "moves",
+  Map<Text, List<Move>>(),
+  area: :session,
+  shows_notice: false,
+  on.outside_change: @outside_changes += 1,
+)
+
 live bowl_name = "{kiln.ware.name} {kiln.number}"
 
 // It's none until she takes the magnifier to the bowl that's on the table.
 pub live moves_made: List<Move>? = @by_bowl.value.get(@bowl_name)
+pub live has_picked = @moves_made is some(made) and made.has(:pick)
 
 // The slot's own notice would lie over her pick's button on a phone.
 task warn_if_unsaved {

@@ -52,13 +52,22 @@ pub fn set_table(ware: Ware, number: Int) {
   kiln.fire(ware, number)
 }
 
+// What was shown of one search mustn't linger over another.
+task clear_table {
+  restart on diary.outside_changes
+
+  replay.clear()
+  lens.reset(kiln.ware.radius)
+}
+
 // A search is taken up when she begins it, and again whenever she comes back to its bowl.
 task take_up_search {
   run while @search is not none
+  restart on diary.outside_changes
 
   bowl = kiln.cooled else return
   current = @search else return
-  if diary.moves_made is some(made) and made.has(:pick) {
+  if diary.has_picked {
     replay.wind_to(timeline.seconds_long)
   } else {
     Window.focus("glass")

@@ -1,11 +1,12 @@
 // The replay of the cooling, which tests the viewer's pick.
 import ../rules/timeline { seconds_long }
 import ../rules/trail { Junction }
+import ./diary
 import ./kiln
 import ./pings
 
-// How far the replay has got. It's none until she has made her pick.
-pub var seconds: F64? = none
+// How many seconds in the replay has got.
+var position = 0.0
 pub var is_playing = false
 
 // It stays true if she winds back, since she can't unsee the first crack.
@@ -14,14 +15,16 @@ pub var has_shown_first = false
 // The junction that she has chosen from a list, until the replay moves again.
 pub var studied: Junction? = none
 
-pub live is_on = @seconds is not none
+// Only the diary says whether she has picked, so the verdict can't be at odds with her search.
+pub live is_on = kiln.cooled is not none and diary.has_picked
+pub live seconds: F64? = if @is_on { @position } else { none }
 pub live crack_count = Size(kiln.ware.cell_count - 1)
-pub live opened = timeline.progress_at(@seconds else 0.0, @crack_count).opened
-pub live temperature = timeline.temperature_at(@seconds else 0.0)
-pub live is_over = @seconds == seconds_long
+pub live opened = timeline.progress_at(@position, @crack_count).opened
+pub live temperature = timeline.temperature_at(@position)
+pub live is_over = @position == seconds_long
 
 pub fn play() {
-  if not @is_on or @is_over { @seconds = 0.0 }
+  if @is_over { @position = 0.0 }
   @is_playing = true
   @studied = none
 }
@@ -42,15 +45,23 @@ pub fn study(junction: Junction) {
 
 pub fn clear() {
   pause()
-  @seconds = none
+  @position = 0.0
   @has_shown_first = false
   @studied = none
 }
 
 fn move_to(time: F64) {
-  @seconds = time.clamp(0.0, seconds_long)
+  @position = time.clamp(0.0, seconds_long)
   if @opened > 0 { @has_shown_first = true }
   if @is_over { pause() }
+}
+
+// Back and Forward give her the whole verdict, as a reload does, even if she left before its end.
+task finish_on_return {
+  loop {
+    await Window.wait_for(["pageshow"])
+    if @is_on and not @is_over { wind_to(seconds_long) }
+  }
 }
 
 task advance {
@@ -62,7 +73,7 @@ task advance {
     running = @opened
 
     // A hidden tab gets no frames, and the replay should wait for her.
-    move_to((@seconds else 0.0) + min(now - last_frame, 250.0) / 1000.0)
+    move_to(@position + min(now - last_frame, 250.0) / 1000.0)
     last_frame = now
 
     // In the rush, a ping for every frame would be a buzz.
