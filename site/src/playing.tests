@@ -34,6 +34,11 @@ pub fn start_search(width: Int = 900, height: Int = 640, number: Int = 1) -> Bro
 // Here she starts on crack 1,717, which ends on 1,494 and 521, and 2,793 ends on it.
 pub fn bowl_4242() -> Crackle { cool(:celadon, 4242).crackle }
 
+// Where three of its cracks are on the canvas as the magnifier drops, in a window of 1280 by 800.
+pub const on_1494 = vec2(483.0, 356.0)
+pub const on_2793 = vec2(489.0, 386.0)
+pub const on_76 = vec2(652.0, 370.0)
+
 pub fn search_4242_by_eye(width: Int = 900, height: Int = 640) -> BrowserTab {
   tab = open_bowl(width: width, height: height, number: 4242)
   tab.click("Search by eye")
@@ -65,6 +70,16 @@ pub fn thread_and_pin(tab: BrowserTab) -> Text {
 pub fn is_pin_at(tab: BrowserTab, crackle: Crackle, spot: Spot) -> Bool {
   place = spot.point(crackle).place()
   thread_and_pin(tab).ends_with("|{place.x}|{place.y}")
+}
+
+// The crack that her pin is on, as the verdict numbers it. At a junction it's the older.
+pub fn pin_number(tab: BrowserTab, crackle: Crackle) -> Int {
+  pin = ["cx", "cy"].map(axis => (tab.attribute(css(".plan-pin"), axis) else "").to_float())
+  rank = crackle.cracks.find_where(crack => {
+    crack.path.any(point => pin[0] == point.place().x and pin[1] == point.place().y)
+  })
+
+  (rank else panic("her pin is on no crack")) + 1
 }
 
 pub fn lens_number(tab: BrowserTab, name: Str) -> F64 {

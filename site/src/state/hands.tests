@@ -1,9 +1,9 @@
 import math { tau }
 import random
-import test_tabs { BrowserTab, wait }
+import test_tabs { BrowserTab, css, wait }
 import ../playing {
   bring_near, click_spot, drag, first_bowl, glass, lens_center, next_older, open_bowl, pixel_of,
-  progress, start_search, text_of,
+  progress, start_search, text_of, on_1494, on_76, bowl_4242, pin_number, is_pin_at,
 }
 import ../rules/point { direction }
 import ../rules/route { starting_spot }
@@ -156,4 +156,49 @@ test "a double tap that closes the shelf doesn't choose the crack behind it" {
   wait(1s)
   tap_with(tab, hand, behind)
   expect text_of(tab, ".note h2") == "Older!"
+}
+
+fn search_4242() -> BrowserTab { start_search(width: 1280, height: 800, number: 4242) }
+
+fn point_at(tab: BrowserTab, pixel: Vector) { tab.point_at(glass(), pixel.x, pixel.y) }
+
+fn is_any_lit(tab: BrowserTab) -> Bool { tab.count(css("#glass.aiming")) == 1 }
+
+const along_76 = Spot { rank: 75, step: 26 }
+
+test "after Step back, Enter chooses a lit crack, and with none lit it steps back again" {
+  set_time_limit(120s)
+  (tab, crackle) = (search_4242(), bowl_4242())
+  tap_with(tab, :mouse, on_1494)
+  tap_with(tab, :mouse, on_76)
+  tab.click("Step back")
+  wait(1s)
+  point_at(tab, pixel_of(tab, crackle, along_76))
+  tab.press("enter")
+  expect text_of(tab, ".score dd") == "2|0|0" and is_pin_at(tab, crackle, along_76)
+
+  tab.click("Step back")
+  tab.press("enter")
+  expect text_of(tab, ".score dd") == "0|0|0"
+}
+
+test "a lit crack gets the keys after Sound and Zoom in, and tabbing to Hint puts it out" {
+  set_time_limit(120s)
+  (tab, crackle) = (search_4242(), bowl_4242())
+  tab.click("Sound")
+  point_at(tab, on_1494)
+  tab.press("enter")
+  expect pin_number(tab, crackle) == 1494 and tab.attribute("Sound", "aria-pressed") == "false"
+
+  tab.click("Zoom in")
+  wait(1s)
+  point_at(tab, pixel_of(tab, crackle, along_76))
+  before = lens_center(tab)
+  tab.press("left")
+  expect (lens_center(tab) - before).x.is_near(-1.14, 0.01)
+
+  while not tab.is_focused("Hint") { tab.press("tab") }
+  expect not is_any_lit(tab)
+  tab.press("enter")
+  expect text_of(tab, ".score dd") == "1|0|1"
 }
