@@ -1,6 +1,6 @@
 import math { tau }
 import random
-import test_tabs { BrowserTab, css, wait }
+import test_tabs { BrowserTab, css, role, wait }
 import ../playing {
   bring_near, click_spot, drag, first_bowl, glass, lens_center, next_older, open_bowl, pixel_of,
   progress, start_search, text_of, on_1494, on_76, bowl_4242, pin_number, is_pin_at,
@@ -188,7 +188,8 @@ test "a lit crack gets the keys after Sound and Zoom in, and tabbing to Hint put
   tab.click("Sound")
   point_at(tab, on_1494)
   tab.press("enter")
-  expect pin_number(tab, crackle) == 1494 and tab.attribute("Sound", "aria-pressed") == "false"
+  expect pin_number(tab, crackle) == 1494
+    and tab.attribute(role(:button, "Sound"), "aria-pressed") == "false"
 
   tab.click("Zoom in")
   wait(1s)
@@ -201,4 +202,69 @@ test "a lit crack gets the keys after Sound and Zoom in, and tabbing to Hint put
   expect not is_any_lit(tab)
   tab.press("enter")
   expect text_of(tab, ".score dd") == "1|0|1"
+}
+
+// This goes by the page's own order of tabbing, so it covers a button that's added later.
+fn tab_to_control(tab: BrowserTab, index: Int) {
+  tab.focus("Start over")
+  for _ in 0..index { tab.press("tab") }
+}
+
+test "wherever the focus is, a lit crack gets the keys, and tabbing to a button puts it out" {
+  set_time_limit(300s)
+  (tab, crackle) = (search_4242(), bowl_4242())
+  tab.set_reduced_motion(true)
+
+  // With a junction behind her, and after a crack that doesn't meet hers, every button is there.
+  apart = Spot { rank: 141, step: 45 }
+  tap_with(tab, :mouse, on_1494)
+  click_spot(tab, crackle, apart)
+  (pixel, screen) = (pixel_of(tab, crackle, apart), tab.screen())
+  expect tab.count(css("button:enabled")) == 11
+  for index in 0..=tab.count(css("button:enabled")) {
+    point_at(tab, pixel + vec2(1.0, 0.0))
+    tab_to_control(tab, index)
+    expect not is_any_lit(tab)
+
+    // Enter adds one choice to what's kept, and nothing else changes.
+    kept = (tab.stored(:session, "moves") else "").strip_suffix("]}") else ""
+    point_at(tab, pixel)
+    expect is_any_lit(tab)
+    tab.press("enter")
+    expect tab.stored(:session, "moves") == kept + `,{"choose":[141,45]}]}`
+    expect tab.screen() == screen
+
+    // An arrow pans by one step.
+    tab_to_control(tab, index)
+    point_at(tab, pixel + vec2(0.0, 1.0))
+    before = lens_center(tab)
+    tab.press("left")
+    expect (lens_center(tab) - before).x.is_near(-2.28, 0.01)
+    tab.press("right")
+  }
+}
+
+test "with nothing lit, Enter presses the focused button, even if the pointer is on the bowl" {
+  set_time_limit(120s)
+  tab = search_4242()
+  tab.click("Sound")
+  point_at(tab, on_1494)
+  point_at(tab, vec2(20.0, 400.0))
+  tab.press("enter")
+  expect tab.attribute(role(:button, "Sound"), "aria-pressed") == "true"
+  expect text_of(tab, ".note h2") == "Among the finest cracks"
+}
+
+test "an Enter that's held down on a lit crack chooses once, and presses no button" {
+  set_time_limit(120s)
+  tab = search_4242()
+  tab.click("Sound")
+  point_at(tab, on_1494)
+  tab.key_down("enter")
+  for pixel in [on_76, vec2(20.0, 400.0)] {
+    point_at(tab, pixel)
+    tab.key_repeat("enter")
+    expect text_of(tab, ".score dd") == "1|0|0"
+      and tab.attribute(role(:button, "Sound"), "aria-pressed") == "false"
+  }
 }
