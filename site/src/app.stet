@@ -22,7 +22,7 @@ claim never uses Crackle.add except [Glaze.open]
 var is_choosing = false
 
 view Page() {
-  <main class="dark">
+  <main class="dark" on.keydown={hands.pass_on_key_if_lit(event)} on.focusin={hands.stop_aiming()}>
     <Masthead/>
     <Stage/>
     <div class="panel">

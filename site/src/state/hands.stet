@@ -68,23 +68,44 @@ pub fn stop_aiming() { @aim = :nowhere }
 
 pub fn turn_wheel(event: PointerEvent) { lens.follow(gestures.wheel(event, always_zooms: true)) }
 
-// For a button that keeps the focus: a key that pans or zooms goes to the bowl all the same.
+// Pointing doesn't move the focus, so a crack may be lit while a button has it, or nothing does.
+pub fn pass_on_key_if_lit(event: KeyEvent) {
+  if @light is not none { pass_on_key(event) }
+}
+
+// For a button that keeps the focus: a key that pans, zooms or chooses goes to the bowl all the
+// same.
 pub fn pass_on_key(event: KeyEvent) {
-  if gestures.key(event, lens.frame.width, lens.frame.height) is none { return }
+  chooses = event.key == "Enter" and @light is not none
+  if not chooses and motion_for(event) is none { return }
   Window.focus("glass")
   press_key(event)
 }
 
 pub fn press_key(event: KeyEvent) {
-  if gestures.key(event, lens.frame.width, lens.frame.height) is some(motion) {
-    event.prevent_default()
+  if motion_for(event) is some(motion) {
+    use_up(event)
     @aim = :middle
 
     // The usual step would carry the middle right over a small cell.
     lens.follow(gestures.Motion { ..motion, dx: motion.dx / 4.0, dy: motion.dy / 4.0 })
-  } else if event.key == "Enter" and not event.repeat {
+  } else if event.key == "Enter" {
+    use_up(event)
+    if event.repeat { return }
+
     // Enter only chooses a crack that she has seen ringed.
     if @light is some(light) { game.choose(light.ring) }
     if @aim == :nowhere { @aim = :middle }
   }
+}
+
+// Left to itself, extra/gestures passes over a key that was pressed on some other element.
+fn motion_for(event: KeyEvent) -> gestures.Motion? {
+  gestures.key(KeyEvent { ..event, target_is_self: true }, lens.frame.width, lens.frame.height)
+}
+
+// The key then presses no button, and doesn't come round again by `pass_on_key_if_lit`.
+fn use_up(event: KeyEvent) {
+  event.prevent_default()
+  event.stop_propagation()
 }

@@ -48,6 +48,8 @@ view Glass() {
     on.pointercancel={hands.cancel(event)}
     on.pointerleave={hands.stop_aiming()}
     on.blur={hands.stop_aiming()}
+    // The page puts the light out when anything else takes the focus.
+    on.focusin={event.stop_propagation()}
     on.wheel.prevent={hands.turn_wheel(event)}
     on.keydown={hands.press_key(event)}
   ></canvas>
