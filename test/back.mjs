@@ -15,7 +15,7 @@ const link = "/?ware=celadon&number=4242";
 // In a window of 1280 by 800, where the magnifier drops.
 const on1494 = { x: 851, y: 356 }, on2793 = { x: 857, y: 386 }, on76 = { x: 1020, y: 370 };
 
-await inTab(addHelpers, async ({ run, visit, click, go, command }) => {
+await inTab(addHelpers, async ({ run, visit, click, resize, go, command }) => {
   const settle = () => run("picture().then(() => {})");
   const press = label => run(`press("${label}")`).then(settle);
   const choose = pixel => click(pixel).then(settle);
@@ -38,8 +38,7 @@ await inTab(addHelpers, async ({ run, visit, click, go, command }) => {
     await press("Take the magnifier");
   };
 
-  await command("Emulation.setDeviceMetricsOverride",
-    { width: 1280, height: 800, deviceScaleFactor: 1, mobile: false });
+  await resize(1280, 800);
 
   // A verdict gives way to the search that she has begun since.
   await startAfresh();

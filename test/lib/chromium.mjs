@@ -73,6 +73,9 @@ export async function inTab(addHelpers, steps) {
       }
     };
 
+    const resize = (width, height) =>
+      command("Emulation.setDeviceMetricsOverride", { width, height, deviceScaleFactor: 1, mobile: false });
+
     // -1 is Back, and 1 is Forward. A page that comes out of the cache has no load event.
     const go = async offset => {
       const arrived = heard("Page.frameNavigated");
@@ -84,7 +87,7 @@ export async function inTab(addHelpers, steps) {
     await command("Page.enable");
     const source = `(${addCommonHelpers})(); (${addHelpers})()`;
     await command("Page.addScriptToEvaluateOnNewDocument", { source });
-    await steps({ run, visit, click, go, command });
+    await steps({ run, visit, click, resize, go, command });
     process.exitCode = 0;
   } catch (error) {
     console.error(error.message);
