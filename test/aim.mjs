@@ -2,6 +2,7 @@
 // The keys aim at the middle of the lens, and the mouse at its pointer. A page test can't turn the
 // wheel without moving the pointer, so this mixes the two in Chromium.
 import assert from "node:assert";
+import { setTimeout as sleep } from "node:timers/promises";
 import { inTab } from "./lib/chromium.mjs";
 
 // This function runs in the page, before the page's own script.
@@ -64,5 +65,48 @@ await inTab(addHelpers, async ({ run, visit, resize, command }) => {
     await choose();
     assert.deepEqual(await run("choices()"), [1494]);
     assert.equal(await litAmong(1717, 1494), "1494");
+  }
+
+  // In any order of her deeds, just one crack is lit, and it's the one that she then chooses. 76
+  // doesn't meet her own, so no choice moves the lens.
+  await startAfresh();
+  await point(76);
+  let isHeld = false, lit = 76, nudge = 0;
+  const chosen = [];
+  const deeds = {
+    point: () => mouse("mouseMoved", 76, { y: 371 - nudge++ % 2, button: isHeld ? "left" : "none" }),
+    keys: () => keys("ArrowDown", "ArrowUp"),
+    scroll: () => scroll(76, -100).then(() => scroll(76, 100)),
+    enter: () => keys("Enter").then(() => chosen.push(lit)),
+
+    // She waits, so that no two clicks make a pair.
+    button: async () => {
+      isHeld = !isHeld;
+      if (isHeld) return sleep(550).then(() => hold(76));
+      await letGo(76);
+      chosen.push(lit);
+    },
+  };
+
+  const names = Object.keys(deeds), done = [];
+  const pairs = names.flatMap(first => names.map(second => [first, second]));
+  for (const name of pairs.flatMap(pair => [...pair, "button", ...pair, "button"])) {
+    await deeds[name]();
+    done.push(name);
+    if (name !== "enter") lit = name === "keys" && !isHeld ? 1717 : 76;
+    const after = `after ${done.slice(-4).join(", ")}, with the button ${isHeld ? "down" : "up"}`;
+    assert.equal(await litAmong(1717, 76), `${lit}`, `just ${lit} should be lit ${after}`);
+    assert.deepEqual(await run("choices()"), chosen, `the wrong crack was chosen ${after}`);
+  }
+
+  // A finger has no light, so it puts out the one that the keys or the mouse had left.
+  if (isHeld) await letGo(76);
+  for (const aim of [() => keys("ArrowDown", "ArrowUp"), () => point(1717)]) {
+    await aim();
+    assert.equal(await litAmong(1717, 76), "1717");
+    await command("Input.dispatchTouchEvent", { type: "touchStart", touchPoints: [places[76]] });
+    await keys("ArrowDown", "ArrowUp");
+    assert.equal(await litAmong(1717, 76), "");
+    await command("Input.dispatchTouchEvent", { type: "touchEnd", touchPoints: [] });
   }
 });
