@@ -99,8 +99,15 @@ await inTab(addHelpers, async ({ run, visit, resize, command }) => {
     assert.deepEqual(await run("choices()"), chosen, `the wrong crack was chosen ${after}`);
   }
 
+  // Nothing is lit in a drag, and after it the light is still with the pointer.
+  if (!isHeld) await hold(76);
+  await mouse("mouseMoved", 76, { x: 1060, button: "left" });
+  await mouse("mouseMoved", 76, { button: "left" });
+  assert.equal(await litAmong(1717, 76), "");
+  await letGo(76);
+  assert.equal(await litAmong(1717, 76), "76");
+
   // A finger has no light, so it puts out the one that the keys or the mouse had left.
-  if (isHeld) await letGo(76);
   for (const aim of [() => keys("ArrowDown", "ArrowUp"), () => point(1717)]) {
     await aim();
     assert.equal(await litAmong(1717, 76), "1717");

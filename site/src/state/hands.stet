@@ -37,7 +37,18 @@ pub action ignore_second_tap() {
   await sleep(400ms)
 }
 
+// A finger has no ring or light.
+fn aim_with(event: PointerEvent) {
+  @aim = if event.touch { :nowhere } else { :mouse(vec2(event.x, event.y)) }
+}
+
+// A press that's under way will go by its pointer, so the keys can't take the ring from that.
+fn aim_with_keys() {
+  if @pointers.count() == 0 { @aim = :middle }
+}
+
 pub fn press(event: PointerEvent) {
+  aim_with(event)
   if event.button == 0 { @pointers.press(event) }
 }
 
@@ -45,12 +56,13 @@ pub fn move(event: PointerEvent) {
   if @pointers.move(event) is some(motion) {
     @aim = :nowhere
     lens.follow(motion)
-  } else if not event.touch {
-    @aim = :mouse(vec2(event.x, event.y))
+  } else {
+    aim_with(event)
   }
 }
 
 pub fn lift(event: PointerEvent) {
+  aim_with(event)
   if not @pointers.lift(event) {
     @taps = gestures.Taps()
     return
@@ -66,7 +78,10 @@ pub fn cancel(event: PointerEvent) { @pointers.cancel(event) }
 
 pub fn stop_aiming() { @aim = :nowhere }
 
-pub fn turn_wheel(event: PointerEvent) { lens.follow(gestures.wheel(event, always_zooms: true)) }
+pub fn turn_wheel(event: PointerEvent) {
+  aim_with(event)
+  lens.follow(gestures.wheel(event, always_zooms: true))
+}
 
 // Pointing doesn't move the focus, so a crack may be lit while a button has it, or nothing does.
 pub fn pass_on_key_if_lit(event: KeyEvent) {
@@ -85,7 +100,7 @@ pub fn pass_on_key(event: KeyEvent) {
 pub fn press_key(event: KeyEvent) {
   if motion_for(event) is some(motion) {
     use_up(event)
-    @aim = :middle
+    aim_with_keys()
 
     // The usual step would carry the middle right over a small cell.
     lens.follow(gestures.Motion { ..motion, dx: motion.dx / 4.0, dy: motion.dy / 4.0 })
@@ -95,7 +110,7 @@ pub fn press_key(event: KeyEvent) {
 
     // Enter only chooses a crack that she has seen ringed.
     if @light is some(light) { game.choose(light.ring) }
-    if @aim == :nowhere { @aim = :middle }
+    if @aim == :nowhere { aim_with_keys() }
   }
 }
 
