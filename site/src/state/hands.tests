@@ -268,3 +268,32 @@ test "an Enter that's held down on a lit crack chooses once, and presses no butt
       and tab.attribute(role(:button, "Sound"), "aria-pressed") == "false"
   }
 }
+
+test "a slowish double click on 76 is one junction" {
+  set_time_limit(240s)
+  (tab, crackle) = (search_4242(), bowl_4242())
+  (gap, pixel, is_still) = each(
+    (400ms, on_76, false),
+    (480ms, on_76, false),
+    (400ms, on_76 + vec2(40.0, 0.0), false),
+    (400ms, on_76, true),
+  )
+
+  tab.set_reduced_motion(is_still)
+  tap_with(tab, :mouse, on_1494)
+  wait(1s)
+  tab.set_frame_rate(10)
+  tap_with(tab, :mouse, pixel)
+  wait(gap)
+  tap_with(tab, :mouse, pixel)
+  expect text_of(tab, ".note h2, .score dd") == "Older!|2|0|0" and pin_number(tab, crackle) == 76
+}
+
+test "two quick clicks on different cracks both count" {
+  set_time_limit(120s)
+  tab = search_4242()
+  tap_with(tab, :mouse, on_1494)
+  wait(300ms)
+  tap_with(tab, :mouse, on_76)
+  expect text_of(tab, ".note h2, .score dd") == "Older!|2|0|0"
+}
