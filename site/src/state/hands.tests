@@ -297,3 +297,87 @@ test "two quick clicks on different cracks both count" {
   tap_with(tab, :mouse, on_76)
   expect text_of(tab, ".note h2, .score dd") == "Older!|2|0|0"
 }
+
+// What the first tap of a pair falls on.
+type Target = bowl | shelf_button | shelf_backdrop | question_button
+
+// Gives that tap, and returns where on the canvas it was.
+fn tap_first(tab: BrowserTab, hand: Hand, target: Target) -> Vector {
+  canvas = tab.bounding_box(glass())
+  if target == :bowl {
+    tap_with(tab, hand, on_76)
+    return on_76
+  }
+
+  tab.click(if target == :question_button { "Start over" } else { "Other bowls" })
+  wait(250ms)
+  name = match target {
+    :question_button => "Keep searching"
+    :shelf_button => "Keep this one"
+    else => css("dialog")
+  }
+
+  box = tab.bounding_box(name)
+  (x, y) = (box.width + if target == :shelf_backdrop { 40.0 } else { -10.0 }, box.height / 2.0)
+  if hand == :mouse {
+    tab.point_at(name, x, y)
+    tab.pointer_down()
+  } else {
+    tab.finger_down(name, x, y)
+  }
+
+  lift_with(tab, hand)
+  expect tab.count(css("dialog")) == 0
+  vec2(box.x + x - canvas.x, box.y + y - canvas.y)
+}
+
+fn does_choose(tab: BrowserTab, hand: Hand, pixel: Vector) -> Bool {
+  kept = tab.stored(:session, "moves")
+  tap_with(tab, hand, pixel)
+  tab.stored(:session, "moves") != kept
+}
+
+// From here, every pixel of the bowl is near a crack, and no choice moves the lens.
+fn search_from_afar() -> BrowserTab {
+  tab = search_4242()
+  tab.click("Show all")
+  wait(1s)
+  tab
+}
+
+test "a tap chooses a crack unless it's within half a second and 24 pixels of the one before" {
+  set_time_limit(300s)
+  (tab, hand) = (search_from_afar(), each(Hand.mouse, Hand.finger))
+  for target in Target.all {
+    for (gap, pixels, chooses) in [
+      (20ms, 0.0, false),
+      (490ms, 22.0, false),
+      (510ms, 0.0, true),
+      (20ms, 26.0, true),
+    ] {
+      first = tap_first(tab, hand, target)
+      wait(gap)
+      expect does_choose(tab, hand, first + direction(F64(Int(target))) * pixels) == chooses
+      wait(600ms)
+    }
+  }
+}
+
+test "a second press counts from when it starts, a third is no better, and Escape is no tap" {
+  set_time_limit(120s)
+  tab = search_from_afar()
+  expect does_choose(tab, :mouse, on_76)
+  kept = tab.stored(:session, "moves")
+  for _ in 0..2 {
+    wait(450ms)
+    press_with(tab, :mouse, on_76)
+    wait(100ms)
+    tab.pointer_up()
+    expect tab.stored(:session, "moves") == kept
+  }
+
+  wait(1s)
+  tab.press_in("Other bowls", "enter")
+  tab.press("escape")
+  expect does_choose(tab, :mouse, on_76)
+}
