@@ -22,7 +22,7 @@ claim never uses Crackle.add except [Glaze.open]
 var is_choosing = false
 
 view Page() {
-  <main class="dark" on.keydown={hands.pass_on_key_if_lit(event)} on.focusin={hands.stop_aiming()}>
+  <main class="dark" on.keydown={hands.pass_on_key_if_lit(event)} on.focusin={hands.stop_aiming()} on.pointerup={hands.note_tap(event)}>
     <Masthead/>
     <Stage/>
     <div class="panel">
@@ -38,14 +38,7 @@ view Page() {
         </div>
       }
     </div>
-    if @is_choosing {
-      <Shelf
-        on.close={
-          @is_choosing = false
-          hands.ignore_second_tap()
-        }
-      />
-    }
+    if @is_choosing { <Shelf on.close={@is_choosing = false}/> }
     <dialog.ConfirmDialog/>
     <toasts.ToastList/>
     <tooltips.Tooltips/>
@@ -94,7 +87,6 @@ action ask_to_start_over() {
       is_destructive: true,
     )
 
-  hands.ignore_second_tap()
   if not is_sure { return }
   game.start_over()
   Window.focus("welcome")

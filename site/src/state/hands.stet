@@ -11,10 +11,19 @@ const mouse_reach = 16.0
 const finger_reach = 26.0
 const key_reach = 40.0
 
+// A press that's this soon after a tap, and this near it, is the second of a pair. The first may
+// have set the lens gliding or closed a dialog, so the second would fall on a crack by chance.
+const pair_milliseconds = 500.0
+const pair_pixels = 24.0
+
+// Where in the window a pointer was lifted, and when.
+type Tap { pixel: Vector, time: F64 }
+
 type Aim = nowhere | mouse(pixel: Vector) | middle
 
 var pointers = gestures.Pointers()
-var taps = gestures.Taps()
+var last_tap: Tap? = none
+var is_second_press = false
 var aim = Aim.nowhere
 
 // Its ring is the spot that a click, or Enter, would choose.
@@ -30,13 +39,6 @@ pub fn let_go() {
   @aim = :nowhere
 }
 
-// When a tap takes away what lay over the bowl, the second tap of a pair would fall on a crack.
-pub action ignore_second_tap() {
-  restart if running
-
-  await sleep(400ms)
-}
-
 // A finger has no ring or light.
 fn aim_with(event: PointerEvent) {
   @aim = if event.touch { :nowhere } else { :mouse(vec2(event.x, event.y)) }
@@ -49,6 +51,7 @@ fn aim_with_keys() {
 
 pub fn press(event: PointerEvent) {
   aim_with(event)
+  @is_second_press = follows_a_tap(event)
   if event.button == 0 { @pointers.press(event) }
 }
 
@@ -62,16 +65,29 @@ pub fn move(event: PointerEvent) {
 }
 
 pub fn lift(event: PointerEvent) {
+  // The page would take the end of a drag for a tap.
+  event.stop_propagation()
   aim_with(event)
   if not @pointers.lift(event) {
-    @taps = gestures.Taps()
+    @last_tap = none
     return
   }
 
-  // The first tap of two may set the lens gliding, so the second would fall on another crack.
-  if @taps.is_double(event) or ignore_second_tap.running { return }
+  note_tap(event)
+  if @is_second_press { return }
   reach = if event.touch { finger_reach } else { mouse_reach }
   if game.spot_at(vec2(event.x, event.y), reach) is some(spot) { game.choose(spot) }
+}
+
+// A tap anywhere on the page may be the first of a pair.
+pub fn note_tap(event: PointerEvent) {
+  @last_tap = Tap { pixel: vec2(event.client_x, event.client_y), time: event.time_stamp }
+}
+
+fn follows_a_tap(event: PointerEvent) -> Bool {
+  tap = @last_tap else return false
+  event.time_stamp - tap.time <= pair_milliseconds
+    and (vec2(event.client_x, event.client_y) - tap.pixel).length() < pair_pixels
 }
 
 pub fn cancel(event: PointerEvent) { @pointers.cancel(event) }
