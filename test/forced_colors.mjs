@@ -1,0 +1,63 @@
+#!/usr/bin/env node
+// A high-contrast theme replaces the page's colors. A page test can't set one, or read any pixels
+// but a canvas's, so this looks at Chromium's pictures of the buttons.
+import assert from "node:assert";
+import { inTab } from "./lib/chromium.mjs";
+
+// This function runs in the page, before the page's own script.
+function addHelpers() {
+  // Each enabled button that's in front, with the part of the window that's inside its border.
+  window.buttons = () =>
+    [...(document.querySelector("dialog") ?? document).querySelectorAll("button:enabled")]
+      .filter(button => button.ariaDisabled !== "true")
+      .map(button => {
+        const { x, y, width, height } = button.getBoundingClientRect();
+        const inside = { x: x + 6, y: y + 6, width: width - 12, height: height - 12 };
+        return { name: button.ariaLabel ?? button.textContent, inside };
+      });
+
+  // The contrast of the lightest pixel with the darkest, as WCAG reckons it, from 1 to 21.
+  window.contrastIn = async (png, { x, y, width, height }) => {
+    const bitmap = await createImageBitmap(new Blob([Uint8Array.from(atob(png), c => c.charCodeAt())]));
+    const pen = new OffscreenCanvas(width, height).getContext("2d");
+    pen.drawImage(bitmap, -Math.round(x), -Math.round(y));
+    const { data } = pen.getImageData(0, 0, pen.canvas.width, pen.canvas.height);
+    const linear = i => (data[i] / 255) ** 2.2, lights = [];
+    for (let i = 0; i < data.length; i += 4) {
+      lights.push(0.2126 * linear(i) + 0.7152 * linear(i + 1) + 0.0722 * linear(i + 2));
+    }
+    return (Math.max(...lights) + 0.05) / (Math.min(...lights) + 0.05);
+  };
+}
+
+await inTab(addHelpers, async ({ run, visit, click, resize, command }) => {
+  const settle = () => run("picture().then(() => {})");
+  const screenshot = async clip => (await command("Page.captureScreenshot", { clip })).data;
+  const contrastIn = (png, inside) => run(`contrastIn("${png}", ${JSON.stringify(inside)})`);
+  const setTheme = (forced, scheme) =>
+    command("Emulation.setEmulatedMedia", {
+      features: [{ name: "forced-colors", value: forced }, { name: "prefers-color-scheme", value: scheme }],
+    });
+
+  await resize(1280, 800);
+  await visit("/?ware=celadon&number=4242");
+  await settle();
+  const { inside: sound } = (await run("buttons()")).find(button => button.name === "Sound");
+
+  // In ordinary colors, it's a bare icon like the one beside it.
+  const background = `getComputedStyle(document.querySelector("[aria-label=Sound]")).backgroundColor`;
+  assert.equal(await run(background), "rgba(0, 0, 0, 0)");
+
+  for (const scheme of ["light", "dark"]) {
+    await setTheme("active", scheme);
+    const looks = [];
+    for (const state of ["on", "off"]) {
+      await settle();
+      assert(await contrastIn(await screenshot(), sound) > 4.5, `Sound can't be seen when ${state}, in ${scheme}`);
+      looks.push(await screenshot({ ...sound, scale: 1 }));
+      await click(sound);
+    }
+
+    assert(looks[0] !== looks[1], `Sound looks the same on and off, in ${scheme}`);
+  }
+});
