@@ -60,4 +60,28 @@ await inTab(addHelpers, async ({ run, visit, click, resize, command }) => {
 
     assert(looks[0] !== looks[1], `Sound looks the same on and off, in ${scheme}`);
   }
+
+  // On every screen, what's on each button stands out, whether or not it's pressed or current.
+  const unseen = new Set();
+  for (const step of [
+    "",
+    "press('Take the magnifier')",
+    "press('Start over')",
+    "press('Keep searching'); press('Hint')",
+    "press('My pin is on the first crack'); windTo(24)",
+    "document.querySelector('.junction').click()",
+    "press('Other bowls')",
+  ]) {
+    await run(step);
+    for (const scheme of ["light", "dark"]) {
+      await setTheme("active", scheme);
+      await settle();
+      const png = await screenshot();
+      for (const { name, inside } of await run("buttons()")) {
+        if (await contrastIn(png, inside) <= 4.5) unseen.add(`${name}, in ${scheme}`);
+      }
+    }
+  }
+
+  assert(unseen.size === 0, `these buttons can't be seen: ${[...unseen].join("; ")}`);
 });
