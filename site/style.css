@@ -22,10 +22,14 @@ main {
 /* The panel */
 
 main > header { position: relative; display: flex; grid-area: header; align-items: start; padding: 1.75rem 1.25rem 0 1.75rem; }
-main > header button[aria-pressed] { background: none; }
 .start-over { position: absolute; right: 1.25rem; bottom: -0.125rem; color: var(--faded); }
 hgroup { flex: 1; }
 hgroup p { margin: 0; color: var(--faded); font: italic 1rem var(--font-heading); }
+
+/* With forced colors, a pressed button's icon only shows against the fill that the look gives it. */
+@media not (forced-colors: active) {
+  main > header button[aria-pressed] { background: none; }
+}
 
 .panel {
   display: flex;

@@ -69,7 +69,7 @@ export async function inTab(addHelpers, steps) {
 
     const click = async ({ x, y }) => {
       for (const type of ["mousePressed", "mouseReleased"]) {
-        await command("Input.dispatchMouseEvent", { type, x, y, button: "left" });
+        await command("Input.dispatchMouseEvent", { type, x, y, button: "left", clickCount: 1 });
       }
     };
 
