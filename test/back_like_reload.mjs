@@ -10,10 +10,11 @@ function addHelpers() {
     return { canvas, words: document.querySelector("main").innerText };
   };
 
-  // She doesn't leave the lens or the replay where a reload puts them.
+  // She moves the lens and the replay from where a reload puts them, and leaves a question open.
   window.fiddle = async () => {
     if (document.querySelector(".replay")) await windTo(2);
     if (document.querySelector(".score")) press("Zoom in");
+    if (document.querySelector(".guide")) press("Start over");
     await new Promise(requestAnimationFrame);
   };
 }
