@@ -5,6 +5,7 @@ import widgets/toasts
 import widgets/tooltips
 import ./rules/crackle { Crackle }
 import ./rules/glaze { Glaze }
+import ./state/diary
 import ./state/game
 import ./state/hands
 import ./state/kiln
@@ -22,7 +23,12 @@ claim never uses Crackle.add except [Glaze.open]
 var is_choosing = false
 
 view Page() {
-  <main class="dark" on.keydown={hands.pass_on_key_if_lit(event)} on.focusin={hands.stop_aiming()} on.pointerup={hands.note_tap(event)}>
+  <main
+    class="dark"
+    on.keydown={hands.pass_on_key_if_lit(event)}
+    on.focusin={hands.stop_aiming()}
+    on.pointerup={hands.note_tap(event)}
+  >
     <Masthead/>
     <Stage/>
     <div class="panel">
@@ -73,6 +79,13 @@ view Masthead() {
       <Icon name={icons.shuffle}/>
     </button>
   </header>
+}
+
+// The search that she was asked about may have gone.
+task withdraw_question {
+  restart on diary.outside_changes
+
+  ask_to_start_over.stop()
 }
 
 action ask_to_start_over() {
