@@ -1,5 +1,8 @@
 # Reviews
 
+Bugs 1, 2, 4 and 5 below have since been fixed, and so has the click after an arrow key. The owner
+chose to keep bug 3 and the other gaps, which README.md lists under "Its limits".
+
 ## 2027-01-08, at defe36f
 
 Each bug was seen in the built site, in Chromium. Unless it says otherwise, the bowl is celadon
