@@ -1,18 +1,20 @@
 import test_tabs { css, wait }
 import vectors { vec2 }
 import ./playing {
-  blue, click_spot, color_of, drag, first_bowl, glass, gold, lens_center, lens_number, next_older,
-  open_bowl, pixel_of, red, start_search, text_of,
+  blue, click_spot, color_of, drag, first_bowl, gold, next_older, open_bowl, pixel_of, red,
+  start_search, text_of,
 }
 import ./rules/route { starting_spot }
 import ./rules/trail { Spot }
+import ./sight { Sight, canvas_size, color_at, glass, lens_center, lens_span }
 
 with test_tabs
 
 test "the page opens on a round, green bowl" {
   set_time_limit(120s)
   tab = open_bowl()
-  middle = tab.color_at(glass(), 266.0, 320.0)
+  expect canvas_size(tab) == vec2(532.0, 640.0)
+  middle = color_at(tab, Sight.of_whole_bowl(tab).middle())
   expect middle.g > middle.r and middle.a == 255
   expect tab.color_at(glass(), 40.0, 40.0).a == 0
 }
@@ -123,14 +125,13 @@ test "on a phone, she can tap and pinch, and can't pick before she has done anyt
   tab.finger_up()
   expect text_of(tab, ".note h2") == "Older!" and tab.is_enabled("My pin is on the first crack")
 
-  radius_before = lens_number(tab, "r")
+  span_before = lens_span(tab)
   tab.finger_down(glass(), 100.0, 170.0)
   tab.finger_down(glass(), 300.0, 170.0, finger: 2)
   tab.finger_move(glass(), 200.0, 170.0, finger: 2)
   tab.finger_up()
   tab.finger_up(finger: 2)
-  expect text_of(tab, ".note h2") == "Older!"
-    and lens_number(tab, "r").is_near(2.0 * radius_before, 0.01)
+  expect text_of(tab, ".note h2") == "Older!" and lens_span(tab).is_near(2.0 * span_before, 0.02)
 }
 
 test "every crack under the lens is drawn where it lies" {
@@ -148,8 +149,8 @@ test "every crack under the lens is drawn where it lies" {
   var bare = 0
   for spot in in_view {
     pixel = pixel_of(tab, crackle, spot)
-    expect tab.color_at(glass(), pixel.x, pixel.y).b < 145
-    if tab.color_at(glass(), pixel.x + 9.0, pixel.y).b >= 145 { bare += 1 }
+    expect color_at(tab, pixel).b < 145
+    if color_at(tab, pixel + vec2(9.0, 0.0)).b >= 145 { bare += 1 }
   }
 
   // A little to one side there's usually bare glaze, so it isn't just dark all over.

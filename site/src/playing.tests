@@ -6,12 +6,11 @@ import ./rules/crackle { Crackle }
 import ./rules/point { Vector }
 import ./rules/route
 import ./rules/trail { Spot }
+import ./sight { Sight, color_at, glass }
 
 pub const gold = TestColor { r: 255, g: 200, b: 61, a: 255 }
 pub const red = TestColor { r: 214, g: 64, b: 43, a: 255 }
 pub const blue = TestColor { r: 33, g: 89, b: 201, a: 255 }
-
-pub fn glass() -> Text { css("#glass") }
 
 pub fn first_bowl() -> Crackle { cool(:celadon, 1).crackle }
 
@@ -82,24 +81,12 @@ pub fn pin_number(tab: BrowserTab, crackle: Crackle) -> Int {
   (rank else panic("her pin is on no crack")) + 1
 }
 
-pub fn lens_number(tab: BrowserTab, name: Str) -> F64 {
-  (tab.attribute(css(".plan-lens"), name) else "").to_float() else panic("the plan has no lens")
-}
-
-pub fn lens_center(tab: BrowserTab) -> Vector {
-  vec2(lens_number(tab, "cx"), lens_number(tab, "cy"))
-}
-
-// This goes by the small plan of the bowl, so a test that uses it also finds if that's wrong.
 pub fn pixel_of(tab: BrowserTab, crackle: Crackle, spot: Spot) -> Vector {
-  box = tab.bounding_box(glass())
-  scale = 0.47 * min(box.width, box.height) / lens_number(tab, "r")
-  vec2(box.width, box.height) / 2.0 + (spot.point(crackle).place() - lens_center(tab)) * scale
+  Sight.of_search(tab).pixel_at(spot.point(crackle).place())
 }
 
 pub fn color_of(tab: BrowserTab, crackle: Crackle, spot: Spot) -> TestColor {
-  pixel = pixel_of(tab, crackle, spot)
-  tab.color_at(glass(), pixel.x, pixel.y)
+  color_at(tab, pixel_of(tab, crackle, spot))
 }
 
 pub fn drag(tab: BrowserTab, from: Vector, to: Vector) {
@@ -111,8 +98,7 @@ pub fn drag(tab: BrowserTab, from: Vector, to: Vector) {
 
 // Drags a spot to near the middle of the lens, and returns the pixel that it's then at.
 pub fn bring_near(tab: BrowserTab, crackle: Crackle, spot: Spot) -> Vector {
-  box = tab.bounding_box(glass())
-  middle = vec2(box.width, box.height) / 2.0
+  middle = Sight.of_search(tab).middle()
   var pixel = pixel_of(tab, crackle, spot)
   while (pixel - middle).length() > 100.0 {
     half = (pixel - middle) * min(0.5, 170.0 / (pixel - middle).length())

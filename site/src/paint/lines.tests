@@ -2,27 +2,15 @@
 // place.
 import test_tabs { BrowserTab, TestColor, wait }
 import vectors { vec2 }
-import ../playing { drag, first_bowl, glass, lens_center, lens_number, start_search }
+import ../playing { drag, first_bowl, start_search }
 import ../rules/crackle { Crackle }
 import ../rules/point { Vector }
+import ../sight { Sight, color_at, glass }
 import ./probes { is_alone }
 
 with test_tabs
 
 const first_stain = Stain { seed: 1 }
-
-// The canvas is 532 by 640.
-const middle = vec2(266.0, 320.0)
-const lens_radius = 250.04
-
-// `scale` is in pixels to the millimeter.
-data Sight { center: Vector, scale: F64 }
-
-fn sight_of(tab: BrowserTab) -> Sight {
-  Sight { center: lens_center(tab), scale: lens_radius / lens_number(tab, "r") }
-}
-
-fn Sight.pixel_at(self, place: Vector) -> Vector { middle + (place - @center) * @scale }
 
 // The middle of a step, the way that it runs, and the ink that it should have.
 data Sample { place: Vector, heading: Vector, ink: Ink }
@@ -47,9 +35,9 @@ fn sample_at(crackle: Crackle, rank: Int, step: Int, scale: F64) -> Sample? {
 fn samples_of(crackle: Crackle, rank: Int, sight: Sight, most: Int) -> List<Sample> {
   var found = List<Sample>()
   for step, point in crackle.cracks[rank].path {
-    on_lens = (sight.pixel_at(point.place()) - middle) / lens_radius
+    on_lens = (sight.pixel_at(point.place()) - sight.middle()) / sight.lens_radius()
     if on_lens.length() > 0.75 or (on_lens - vec2(-0.36, -0.4)).length() < 0.48 { continue }
-    if sample_at(crackle, rank, step, sight.scale) is some(sample) { found.push(sample) }
+    if sample_at(crackle, rank, step, sight.scale()) is some(sample) { found.push(sample) }
   }
 
   count = min(most, found.size)
@@ -71,8 +59,7 @@ fn measure(tab: BrowserTab, sight: Sight, sample: Sample, pixels: Size) -> Look 
   is_steep = sample.heading.y.abs() > sample.heading.x.abs()
   across = if is_steep { vec2(1.0, 0.0) } else { vec2(0.0, 1.0) }
   colors = List.filled_by(pixels, i => {
-    pixel = sight.pixel_at(sample.place) + across * F64(i - pixels / 2)
-    color = tab.color_at(glass(), pixel.x, pixel.y)
+    color = color_at(tab, sight.pixel_at(sample.place) + across * F64(i - pixels / 2))
     vec2(F64(color.r), F64(color.b))
   })
 
@@ -83,14 +70,14 @@ fn measure(tab: BrowserTab, sight: Sight, sample: Sample, pixels: Size) -> Look 
     blue_taken += 1.0 - color.y / bare.y
   }
 
-  Look { weight: blue_taken * sample.heading.cross(across).abs() / sight.scale, shade }
+  Look { weight: blue_taken * sample.heading.cross(across).abs() / sight.scale(), shade }
 }
 
 fn median(numbers: [F64]) -> F64 { numbers.sorted()[numbers.size / 2] }
 
 // How many times heavier than their inks these cracks are drawn.
 fn heaviness(tab: BrowserTab, crackle: Crackle, oldest: Int, youngest: Int) -> F64 {
-  sight = sight_of(tab)
+  sight = Sight.of_search(tab)
   var ratios = List<F64>()
   for rank in oldest..=youngest {
     if ratios.size >= 120 { break }
@@ -108,8 +95,9 @@ fn look_closely(tab: BrowserTab, place: Vector) {
   tab.press_in(glass(), "0")
   while tab.is_enabled("Zoom in") {
     tab.press("+")
-    half = (sight_of(tab).pixel_at(place) - middle) / 2.0
-    if half.length() > 12.0 { drag(tab, middle + half, middle - half) }
+    sight = Sight.of_search(tab)
+    half = (sight.pixel_at(place) - sight.middle()) / 2.0
+    if half.length() > 12.0 { drag(tab, sight.middle() + half, sight.middle() - half) }
   }
 
   // The keys leave a ring in the middle, whose light would cover the crack.
@@ -123,7 +111,7 @@ test "up close, a crack of any age has the shade and the width of its place" {
   for rank in [0, 1, 2, 4, 9, 30, 70, 150, 400, 1000, 2000, 2998] {
     path = crackle.cracks[rank].path
     look_closely(tab, path[path.size / 2].place())
-    sight = sight_of(tab)
+    sight = Sight.of_search(tab)
     looks = samples_of(crackle, rank, sight, 5)
       .map(sample => (measure(tab, sight, sample, 9), look_of(sample.ink)))
 

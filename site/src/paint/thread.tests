@@ -2,13 +2,14 @@ import json
 import test_tabs { BrowserTab, TestColor, css, open_tab, wait }
 import vectors { vec2 }
 import ../playing {
-  blue, bowl_4242, bring_near, click_spot, color_of, glass, is_pin_at, lens_center, lens_number,
-  open_bowl, pixel_of, progress, red, tap_along, text_of, wind_to,
+  blue, bowl_4242, bring_near, click_spot, color_of, is_pin_at, open_bowl, pixel_of, progress, red,
+  tap_along, text_of, wind_to,
 }
 import ../rules/bowl { Ware, cool }
 import ../rules/moves { Move }
 import ../rules/point { direction }
 import ../rules/route { starting_spot }
+import ../sight { Sight, color_at, glass, lens_center }
 
 with test_tabs
 
@@ -34,14 +35,12 @@ data Probe { pixel: Vector, along: F64, across: Vector }
 
 // One every two pixels or so, for up to 12 steps each way from a spot. They're measured from it.
 fn probes_round(tab: BrowserTab, crackle: Crackle, spot: Spot) -> List<Probe> {
-  (path, origin) = (crackle.cracks[spot.rank].path, pixel_of(tab, crackle, spot))
-  box = tab.bounding_box(glass())
-  scale = 0.47 * min(box.width, box.height) / lens_number(tab, "r")
-  pixels = path.map(point => origin + (point.place() - path[spot.step].place()) * scale)
+  sight = Sight.of_search(tab)
+  pixels = crackle.cracks[spot.rank].path.map(point => sight.pixel_at(point.place()))
   first = max(0, spot.step - 12)
   var probes = List<Probe>(), along = 0.0
   for step in first..spot.step { along -= (pixels[step + 1] - pixels[step]).length() }
-  for step in first..min(path.size - 1, spot.step + 12) {
+  for step in first..min(pixels.size - 1, spot.step + 12) {
     run = pixels[step + 1] - pixels[step]
     count = (run.length() / 2.0).ceil().to_int_clamped()
     for i in 0..count {
@@ -60,8 +59,7 @@ fn probes_round(tab: BrowserTab, crackle: Crackle, spot: Spot) -> List<Probe> {
 }
 
 fn color_beside(tab: BrowserTab, probe: Probe, pixels: F64) -> TestColor {
-  pixel = probe.pixel + probe.across * pixels
-  tab.color_at(glass(), pixel.x, pixel.y)
+  color_at(tab, probe.pixel + probe.across * pixels)
 }
 
 fn is_magenta(color: TestColor) -> Bool { color.r > color.g + 60 and color.b > color.g + 60 }
@@ -217,26 +215,23 @@ test "a younger crack is lit without a misreading, but nothing is in a drag or a
   expect text_of(tab, ".lineage .aside")
     == "Your thread. Cracks are numbered in the order in which they opened."
 
-  // The replay has no plan to go by. It shows the whole bowl, on a canvas of 912 by 800.
-  on_76 = vec2(456.0, 400.0) + tee_on_76.point(crackle).place() * (752.0 / 660.0)
-  bare = colors_near(tab, on_76)
-  point_at(tab, on_76)
-  expect colors_near(tab, on_76) == bare
+  pixel_on_76 = Sight.of_whole_bowl(tab).pixel_at(tee_on_76.point(crackle).place())
+  bare = colors_near(tab, pixel_on_76)
+  point_at(tab, pixel_on_76)
+  expect colors_near(tab, pixel_on_76) == bare
 }
 
 fn colors_near(tab: BrowserTab, pixel: Vector) -> List<TestColor> {
-  List.filled_by(49, i => {
-    tab.color_at(glass(), pixel.x + 2.0 * F64(i % 7 - 3), pixel.y + 2.0 * F64(i / 7 - 3))
-  })
+  List.filled_by(49, i => color_at(tab, pixel + vec2(F64(i % 7 - 3), F64(i / 7 - 3)) * 2.0))
 }
 
 test "neither the welcome nor a finger has a light" {
   set_time_limit(240s)
   (tab, crackle) = (open_bowl(number: 4242), bowl_4242())
-  on_76 = vec2(266.0, 320.0) + tee_on_76.point(crackle).place() * (500.0 / 660.0)
-  bare = colors_near(tab, on_76)
-  point_at(tab, on_76)
-  expect colors_near(tab, on_76) == bare
+  pixel_on_76 = Sight.of_whole_bowl(tab).pixel_at(tee_on_76.point(crackle).place())
+  bare = colors_near(tab, pixel_on_76)
+  point_at(tab, pixel_on_76)
+  expect colors_near(tab, pixel_on_76) == bare
 
   tab.click("Take the magnifier")
   wait(3s)

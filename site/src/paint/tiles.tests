@@ -1,8 +1,9 @@
 // These read the canvas partway through a replay, at one pixel on each of many cracks.
 import test_tabs { BrowserTab, TestColor, wait }
-import ../playing { first_bowl, glass, start_search, text_of, wind_to }
+import ../playing { first_bowl, start_search, text_of, wind_to }
 import ../rules/crackle { Crackle }
 import ../rules/route { starting_spot, way_back }
+import ../sight { Sight, color_at }
 import ./probes { is_alone, is_near }
 
 with test_tabs
@@ -15,23 +16,20 @@ data Probe { rank: Int, place: Vector }
 // The colors at the probes before any crack has opened, and after all have.
 data Extremes { probes: List<Probe>, bare: List<TestColor>, cracked: List<TestColor> }
 
-// The whole bowl shows, on a canvas of 532 by 640.
-fn pixel_at(place: Vector) -> Vector { vec2(266.0, 320.0) + place * (500.08 / 660.0) }
-
 // A line is thinner than a pixel, so it's only sure to darken one whose middle it passes through.
-fn is_mid_pixel(place: Vector) -> Bool {
-  pixel_at(place).map(edge => edge - edge.floor() - 0.5).length() < 0.25
+fn is_mid_pixel(pixel: Vector) -> Bool {
+  pixel.map(edge => edge - edge.floor() - 0.5).length() < 0.25
 }
 
 // Each is near a crack's far end, and clear of the replay's own marks.
-fn probes_on(crackle: Crackle) -> List<Probe> {
+fn probes_on(crackle: Crackle, sight: Sight) -> List<Probe> {
   start = starting_spot(crackle)
   way = way_back(crackle, start).legs.flat_map(leg => leg.points(crackle))
   var found = List<Probe>()
   for rank, crack in crackle.cracks {
     if rank > 60 and rank % 8 != 0 { continue }
     clear = crack.path.map(point => point.place()).last_where(place => {
-      is_mid_pixel(place)
+      is_mid_pixel(sight.pixel_at(place))
         and not is_near(crackle, 0, place, 8.0)
         and not way.any(point => (point.place() - place).length() < 6.0)
         and not is_near(crackle, start.rank, place, 8.0)
@@ -45,7 +43,8 @@ fn probes_on(crackle: Crackle) -> List<Probe> {
 }
 
 fn colors_at(tab: BrowserTab, probed: [Probe]) -> List<TestColor> {
-  probed.map(probe => tab.color_at(glass(), pixel_at(probe.place).x, pixel_at(probe.place).y))
+  sight = Sight.of_whole_bowl(tab)
+  probed.map(probe => color_at(tab, sight.pixel_at(probe.place)))
 }
 
 fn difference(a: TestColor, b: TestColor) -> Int {
@@ -57,7 +56,7 @@ fn start_replay(tab: BrowserTab, crackle: Crackle) -> Extremes {
   tab.click("My pin is on the first crack")
   wind_to(tab, "3")
   wait(3s)
-  probed = probes_on(crackle)
+  probed = probes_on(crackle, Sight.of_whole_bowl(tab))
   bare = colors_at(tab, probed)
   wind_to(tab, "24")
   cracked = colors_at(tab, probed)

@@ -1,10 +1,11 @@
 import random { Rng }
 import test_tabs { BrowserTab, css, wait }
 import ../playing {
-  bowl_4242, is_pin_at, search_4242_by_eye, spot_past, tap_along, click_spot, color_of, first_bowl,
-  glass, lens_center, next_older, open_bowl, progress, red, start_search, text_of, wind_to,
+  bowl_4242, click_spot, color_of, first_bowl, is_pin_at, next_older, open_bowl, progress, red,
+  search_4242_by_eye, spot_past, start_search, tap_along, text_of, wind_to,
 }
 import ../rules/crackle { Crackle }
+import ../sight { glass, lens_center }
 
 with test_tabs
 

@@ -2,12 +2,13 @@ import math { tau }
 import random
 import test_tabs { BrowserTab, css, role, wait }
 import ../playing {
-  bring_near, click_spot, drag, first_bowl, glass, lens_center, next_older, open_bowl, pixel_of,
-  progress, start_search, text_of, on_1494, on_76, bowl_4242, pin_number, is_pin_at,
+  bowl_4242, bring_near, click_spot, drag, first_bowl, is_pin_at, next_older, on_1494, on_76,
+  open_bowl, pin_number, pixel_of, progress, start_search, text_of,
 }
 import ../rules/point { direction }
 import ../rules/route { starting_spot }
 import ../rules/trail { Spot }
+import ../sight { Sight, glass, lens_center }
 
 with test_tabs
 
@@ -60,10 +61,11 @@ test "anywhere in the lens, a double tap does just what its first tap did" {
   (tab, crackle) = (start_search(), first_bowl())
   hand = each(Hand.mouse, Hand.finger)
   tab.set_reduced_motion(each(false, true))
+  middle = Sight.of_search(tab).middle()
   var rng = random.new(Int(hand)), spot = starting_spot(crackle)
   while spot.rank != 0 {
     spot = next_older(crackle, spot.rank)
-    pixel = vec2(266.0, 320.0) + direction(tau * rng.float()) * (120.0 + 110.0 * rng.float())
+    pixel = middle + direction(tau * rng.float()) * (120.0 + 110.0 * rng.float())
     drag(tab, bring_near(tab, crackle, spot), pixel)
     tap_with(tab, hand, pixel)
     after_one = progress(tab)
@@ -98,7 +100,7 @@ test "taps still work after a finger was on the bowl as another was fired" {
   tab.click("Other bowls")
   tab.click("Celadon bowl")
   wait(1s)
-  press_with(tab, :finger, vec2(266.0, 320.0))
+  press_with(tab, :finger, Sight.of_whole_bowl(tab).middle())
   tab.back()
   lift_with(tab, :finger)
   wait(1s)

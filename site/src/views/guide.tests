@@ -1,10 +1,11 @@
 import test_tabs { css, wait }
 import ../playing {
-  bowl_4242, click_spot, color_of, gold, red, search_4242_by_eye, glass, is_pin_at, lens_center,
-  spot_past, start_search, tap_along, text_of, thread_and_pin,
+  bowl_4242, click_spot, color_of, gold, is_pin_at, red, search_4242_by_eye, spot_past,
+  start_search, tap_along, text_of, thread_and_pin,
 }
 import ../rules/route { starting_spot }
 import ../rules/trail { Spot }
+import ../sight { glass, lens_center }
 
 with test_tabs
 

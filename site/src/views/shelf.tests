@@ -1,5 +1,6 @@
 import test_tabs { open_tab, wait }
-import ../playing { glass, start_search, text_of }
+import ../playing { start_search, text_of }
+import ../sight { Sight, color_at }
 
 with test_tabs
 
@@ -28,7 +29,7 @@ test "another bowl starts afresh, even in the middle of a replay" {
   tab.click("Fire another bowl")
   tab.click("Ivory basin")
   wait(1s)
-  middle = tab.color_at(glass(), 266.0, 320.0)
+  middle = color_at(tab, Sight.of_whole_bowl(tab, ware: :ivory).middle())
   expect text_of(tab, ".lede strong") == "7,000 cells" and middle.r > middle.g
   tab.click("Take the magnifier")
   expect text_of(tab, ".note h2, .score dd") == "Among the finest cracks|0|0|0"

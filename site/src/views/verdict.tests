@@ -2,14 +2,14 @@ import test_tabs { BoundingBox, BrowserTab, TestColor, css, open_tab, wait }
 import vectors { vec2 }
 import ../paint/probes { is_near }
 import ../playing {
-  blue, bowl_4242, is_pin_at, search_4242_by_eye, spot_past, tap_along, click_spot, drag,
-  first_bowl, glass, gold, next_older, red, start_search, text_of, wind_to,
+  blue, bowl_4242, click_spot, drag, first_bowl, gold, is_pin_at, next_older, red,
+  search_4242_by_eye, spot_past, start_search, tap_along, text_of, wind_to,
 }
 import ../rules/bowl { cool }
-import ../rules/camera { Camera }
 import ../rules/crackle { Crack, Crackle }
 import ../rules/point { Vector, direction }
 import ../rules/route { starting_spot }
+import ../sight { Sight, canvas_size, color_at, glass }
 
 with test_tabs
 
@@ -27,26 +27,20 @@ fn pick_crack(tab: BrowserTab, crackle: Crackle, goal: Int) -> List<Int> {
   ranks
 }
 
-// The whole bowl shows, on a canvas of 532 by 640.
-fn pixel_at(place: Vector) -> Vector { vec2(266.0, 320.0) + place * (500.0 / 660.0) }
-
-// Three quarters of the way along a crack.
-fn pixel_on(crackle: Crackle, rank: Int) -> Vector {
+// Three quarters of the way along a crack, while the whole bowl shows.
+fn pixel_on(tab: BrowserTab, crackle: Crackle, rank: Int) -> Vector {
   path = crackle.cracks[rank].path
-  pixel_at(path[path.size * 3 / 4].place())
+  Sight.of_whole_bowl(tab).pixel_at(path[path.size * 3 / 4].place())
 }
 
 fn color_on(tab: BrowserTab, crackle: Crackle, rank: Int) -> TestColor {
-  pixel = pixel_on(crackle, rank)
-  tab.color_at(glass(), pixel.x, pixel.y)
+  color_at(tab, pixel_on(tab, crackle, rank))
 }
 
 // The colors of some points of a crack, which has this number in the verdict.
 fn colors_along(tab: BrowserTab, crackle: Crackle, number: Int, from: Int) -> List<TestColor> {
-  crackle.cracks[number - 1].path[from..from + 20].map(point => {
-    pixel = pixel_at(point.place())
-    tab.color_at(glass(), pixel.x, pixel.y)
-  })
+  (sight, path) = (Sight.of_whole_bowl(tab), crackle.cracks[number - 1].path)
+  path[from..from + 20].map(point => color_at(tab, sight.pixel_at(point.place())))
 }
 
 // The way back is white dashes with dark edges.
@@ -56,33 +50,25 @@ fn is_dashed(colors: [TestColor]) -> Bool {
 
 // Whether there's red most of the way round the junction of the cracks that have these numbers.
 fn is_ringed(tab: BrowserTab, crackle: Crackle, from: Int, to: Int) -> Bool {
-  center = pixel_at(Junction { from: from - 1, to: to - 1 }.point(crackle).place())
-  colors = List.filled_by(12, i => {
-    pixel = center + direction(F64(i) / 2.0) * 13.0
-    tab.color_at(glass(), pixel.x, pixel.y)
-  })
-
+  place = Junction { from: from - 1, to: to - 1 }.point(crackle).place()
+  center = Sight.of_whole_bowl(tab).pixel_at(place)
+  colors = List.filled_by(12, i => color_at(tab, center + direction(F64(i) / 2.0) * 13.0))
   colors.count(color => color.r > color.g + 60) >= 10
 }
 
 // Whether a tag's box comes within half a seam of a crack.
-fn is_covered(tab: BrowserTab, tag: Str, crack: Crack, sight: Camera) -> Bool {
+fn is_covered(tab: BrowserTab, tag: Str, crack: Crack, sight: Sight) -> Bool {
   (canvas, box) = (tab.bounding_box(glass()), tab.bounding_box(css("{tag} rect")))
-  middle = vec2(canvas.x + canvas.width / 2.0, canvas.y + canvas.height / 2.0)
-  scale = 0.94 * min(canvas.width, canvas.height) / sight.span
   crack.path.any(point => {
-    pixel = middle + (point.place() - sight.center) * scale
+    pixel = vec2(canvas.x, canvas.y) + sight.pixel_at(point.place())
     box.overlaps(BoundingBox { x: pixel.x - 3.5, y: pixel.y - 3.5, width: 7.0, height: 7.0 })
   })
 }
 
 // While the closest view is on a junction, the number of the crack that a tag points to.
 fn number_tagged(tab: BrowserTab, crackle: Crackle, junction: Junction, tag: Str) -> Int? {
-  canvas = tab.bounding_box(glass())
   tip = ["x1", "y1"].map(name => tab.attribute(css("{tag} line"), name)?.to_float() else -1.0)
-  offset = vec2(tip[0] - canvas.width / 2.0, tip[1] - canvas.height / 2.0)
-  scale = 0.94 * min(canvas.width, canvas.height) / 18.0
-  place = junction.point(crackle).place() + offset / scale
+  place = Sight.closest_on(tab, junction.point(crackle).place()).place_at(vec2(tip[0], tip[1]))
   ranks = [junction.from, junction.to].filter(rank => is_near(crackle, rank, place, 0.1))
   if ranks is [rank] { rank + 1 } else { none }
 }
@@ -126,7 +112,7 @@ test "a wrong pick is given its true place, and can't be changed afterward" {
   _ = pick_crack(tab, crackle, 2)
   wind_to(tab, "24")
   wait(2s)
-  drag(tab, pixel_on(crackle, 0), pixel_on(crackle, 0))
+  drag(tab, pixel_on(tab, crackle, 0), pixel_on(tab, crackle, 0))
   expect text_of(tab, ".note h2") == "Yours was crack no. 3"
   expect text_of(tab, ".note p").starts_with("The first, in gold, was 1 junction further back.")
   expect color_on(tab, crackle, 0) == gold and color_on(tab, crackle, 2) == red
@@ -160,7 +146,7 @@ test "by eye, she wins in spite of a misreading, which is marked once the first 
   expect number_tagged(tab, crackle, junction, ".tag-older") == 76
   expect number_tagged(tab, crackle, junction, ".tag-younger") == 142
   expect text_of(tab, ".reading") == "76 runs through, so it’s the older. 142 stops against it."
-  expect tab.color_at(glass(), 266.0, 320.0) == TestColor { r: 42, g: 33, b: 24, a: 255 }
+  expect color_at(tab, canvas_size(tab) / 2.0) == TestColor { r: 42, g: 33, b: 24, a: 255 }
 
   // By the keyboard, and at a junction that she read rightly.
   tab.press("tab")
@@ -210,8 +196,8 @@ test "by eye, a crack may be listed twice, and a wrong pick is shown the way bac
     == "Your thread. Cracks are numbered in the order in which they opened."
   expect text_of(tab, ".way-back .crack") == "521|142|29|5|3|2|1"
   expect text_of(tab, ".tags text") == "your pick|the first crack"
-  expect not is_covered(tab, ".tag-first", crackle.cracks[0], Camera.whole(300.0))
-  expect not is_covered(tab, ".tag-pick", crackle.cracks[520], Camera.whole(300.0))
+  expect not is_covered(tab, ".tag-first", crackle.cracks[0], Sight.of_whole_bowl(tab))
+  expect not is_covered(tab, ".tag-pick", crackle.cracks[520], Sight.of_whole_bowl(tab))
 }
 
 // Whether all of it is in a phone's window.
@@ -235,8 +221,9 @@ test "on a phone and the largest bowl, she can see the T and reach the whole way
   wind_to(tab, "6")
   numbers = [14_377, 4_810, 410, 107, 19, 10, 3, 1]
   expect text_of(tab, ".way-back .crack") == "14,377|4,810|410|107|19|10|3|1"
-  expect not is_covered(tab, ".tag-first", crackle.cracks[0], Camera.whole(660.0))
-  expect not is_covered(tab, ".tag-pick", crackle.cracks[14_376], Camera.whole(660.0))
+  whole = Sight.of_whole_bowl(tab, ware: :sky)
+  expect not is_covered(tab, ".tag-first", crackle.cracks[0], whole)
+  expect not is_covered(tab, ".tag-pick", crackle.cracks[14_376], whole)
 
   for i in 1..numbers.size {
     (younger, older) = (numbers[i - 1], numbers[i])
@@ -247,7 +234,7 @@ test "on a phone and the largest bowl, she can see the T and reach the whole way
     junction = Junction { from: younger - 1, to: older - 1 }
     for (tag, number) in [(".tag-older", older), (".tag-younger", younger)] {
       expect number_tagged(tab, crackle, junction, tag) == number
-      close = Camera { center: junction.point(crackle).place(), span: 18.0 }
+      close = Sight.closest_on(tab, junction.point(crackle).place())
       expect not is_covered(tab, tag, crackle.cracks[number - 1], close)
     }
   }
