@@ -1,8 +1,8 @@
 import test_tabs { css, wait }
 import vectors { vec2 }
 import ./playing {
-  blue, click_spot, color_of, drag, first_bowl, gold, next_older, open_bowl, pixel_of, red,
-  start_search, text_of,
+  blue, color_of, drag, first_bowl, gold, next_older, open_bowl, pixel_of, press_at, red,
+  start_search, tap_at, tap_spot, text_of,
 }
 import ./rules/route { starting_spot }
 import ./rules/trail { Spot }
@@ -21,7 +21,7 @@ test "the page opens on a round, green bowl" {
 
 test "the magnifier drops in close, and zooms by its buttons, the wheel and keys" {
   set_time_limit(120s)
-  tab = start_search()
+  tab = start_search(:guided)
   expect text_of(tab, ".magnification") == "×13.2"
   tab.click("Zoom out")
   wait(1s)
@@ -34,26 +34,26 @@ test "the magnifier drops in close, and zooms by its buttons, the wheel and keys
 
 test "gold follows her to an older crack, and going back is a misreading" {
   set_time_limit(120s)
-  (tab, crackle) = (start_search(), first_bowl())
+  (tab, crackle) = (start_search(:guided), first_bowl())
   start = starting_spot(crackle)
   older = next_older(crackle, start.rank)
   expect color_of(tab, crackle, start) == red
 
-  click_spot(tab, crackle, older)
+  tap_spot(tab, crackle, older)
   wait(1s)
   expect text_of(tab, ".note h2, .score dd") == "Older!|1|0|0"
   expect color_of(tab, crackle, start) == gold and color_of(tab, crackle, older) == red
 
-  click_spot(tab, crackle, start)
+  tap_spot(tab, crackle, start)
   expect text_of(tab, ".note h2, .score dd") == "That one is younger|1|1|0"
   expect color_of(tab, crackle, start) == red and color_of(tab, crackle, older) == red
 }
 
 test "she can leap to a far crack, see all of it by a hint, and find her pin again" {
   set_time_limit(120s)
-  (tab, crackle) = (start_search(), first_bowl())
+  (tab, crackle) = (start_search(:guided), first_bowl())
   far = Spot { rank: 1, step: 60 }
-  click_spot(tab, crackle, far)
+  tap_spot(tab, crackle, far)
   expect text_of(tab, ".note h2, .score dd") == "That one doesn’t meet yours|0|0|0"
   tab.click("Start a new thread there")
   tab.click("Hint")
@@ -70,18 +70,18 @@ test "she can leap to a far crack, see all of it by a hint, and find her pin aga
 
 test "a drag, an interrupted touch and a click outside the lens choose nothing" {
   set_time_limit(120s)
-  (tab, crackle) = (start_search(), first_bowl())
+  (tab, crackle) = (start_search(:guided), first_bowl())
   pixel = pixel_of(tab, crackle, next_older(crackle, starting_spot(crackle).rank))
-  tab.finger_down(glass(), pixel.x, pixel.y)
+  press_at(tab, pixel, hand: :finger)
   tab.cancel_touch()
   drag(tab, pixel, pixel + vec2(40.0, 0.0))
-  for x in [150.0, 170.0, 190.0] { drag(tab, vec2(x, 30.0), vec2(x, 30.0)) }
+  for x in [150.0, 170.0, 190.0] { tap_at(tab, vec2(x, 30.0)) }
   expect text_of(tab, ".note h2") == "Among the finest cracks"
 }
 
 test "the keys alone can choose an older crack" {
   set_time_limit(120s)
-  (tab, crackle) = (start_search(), first_bowl())
+  (tab, crackle) = (start_search(:guided), first_bowl())
   goal = next_older(crackle, starting_spot(crackle).rank).point(crackle).place()
 
   // She stops within half of a key's step.
@@ -115,14 +115,13 @@ test "the sound can be turned off, and stays so after a reload" {
 
 test "on a phone, she can tap and pinch, and can't pick before she has done anything" {
   set_time_limit(120s)
-  (tab, crackle) = (start_search(width: 375, height: 667), first_bowl())
+  (tab, crackle) = (start_search(:guided, window: (375, 667)), first_bowl())
   pick = tab.bounding_box("My pin is on the first crack")
   expect pick.y + pick.height <= 667.0 and not tab.overflows_horizontally(css("html"))
   expect tab.is_disabled("My pin is on the first crack") and tab.is_visible(css(".finish .tee"))
 
   pixel = pixel_of(tab, crackle, next_older(crackle, starting_spot(crackle).rank))
-  tab.finger_down(glass(), pixel.x, pixel.y)
-  tab.finger_up()
+  tap_at(tab, pixel, hand: :finger)
   expect text_of(tab, ".note h2") == "Older!" and tab.is_enabled("My pin is on the first crack")
 
   span_before = lens_span(tab)
@@ -136,7 +135,7 @@ test "on a phone, she can tap and pinch, and can't pick before she has done anyt
 
 test "every crack under the lens is drawn where it lies" {
   set_time_limit(120s)
-  (tab, crackle) = (start_search(), first_bowl())
+  (tab, crackle) = (start_search(:guided), first_bowl())
   wait(4s)
   middles = List.filled_by(crackle.cracks.size, rank => Spot {
     rank,
@@ -159,5 +158,5 @@ test "every crack under the lens is drawn where it lies" {
 
 test "random clicks and keys never break the page" {
   set_time_limit(240s)
-  start_search().run_random_steps(30)
+  start_search(:guided).run_random_steps(30)
 }

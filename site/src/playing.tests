@@ -1,11 +1,11 @@
 // Helpers for playing a bowl in a page test. It's celadon no. 1, unless the test names another.
 import test_tabs { BrowserTab, TestColor, css, open_tab, wait }
 import vectors { vec2 }
-import ./rules/bowl { cool }
+import ./rules/bowl { Ware, cool }
 import ./rules/crackle { Crackle }
 import ./rules/point { Vector }
 import ./rules/route
-import ./rules/trail { Spot }
+import ./rules/trail { Kind, Spot }
 import ./sight { Sight, color_at, glass }
 
 pub const gold = TestColor { r: 255, g: 200, b: 61, a: 255 }
@@ -15,35 +15,47 @@ pub const blue = TestColor { r: 33, g: 89, b: 201, a: 255 }
 pub fn first_bowl() -> Crackle { cool(:celadon, 1).crackle }
 
 // A small window and few frames keep the tests quick, since their canvas is drawn in software.
-pub fn open_bowl(width: Int = 900, height: Int = 640, number: Int = 1) -> BrowserTab {
-  tab = open_tab("/?ware=celadon&number={number}")
-  tab.resize(width, height)
+const small_window = (900, 640)
+
+// In this one, a millimeter is 10 pixels where the magnifier drops.
+pub const wide = (1280, 800)
+
+// With `is_still`, she has asked for reduced motion, so the lens jumps and doesn't glide.
+pub fn open_bowl(
+  ware: Ware = :celadon,
+  number: Int = 1,
+  window: (Int, Int) = small_window,
+  is_still: Bool = false,
+) -> BrowserTab {
+  tab = open_tab("/?ware={ware.name}&number={number}")
+  tab.resize(window.0, window.1)
   tab.set_frame_rate(4)
+  if is_still { tab.set_reduced_motion(true) }
   wait(1s)
   tab
 }
 
-pub fn start_search(width: Int = 900, height: Int = 640, number: Int = 1) -> BrowserTab {
-  tab = open_bowl(width: width, height: height, number: number)
-  tab.click("Take the magnifier")
-  wait(3s)
+// Opens a bowl, begins a search of it, and waits for the magnifier to drop.
+pub fn start_search(
+  kind: Kind,
+  ware: Ware = :celadon,
+  number: Int = 1,
+  window: (Int, Int) = small_window,
+  is_still: Bool = false,
+) -> BrowserTab {
+  tab = open_bowl(ware: ware, number: number, window: window, is_still: is_still)
+  tab.click(if kind == :guided { "Take the magnifier" } else { "Search by eye" })
+  wait(if is_still { 1s } else { 3s })
   tab
 }
 
 // Here she starts on crack 1,717, which ends on 1,494 and 521, and 2,793 ends on it.
 pub fn bowl_4242() -> Crackle { cool(:celadon, 4242).crackle }
 
-// Where three of its cracks are on the canvas as the magnifier drops, in a window of 1280 by 800.
+// Where three of its cracks are on the canvas as the magnifier drops, in the `wide` window.
 pub const on_1494 = vec2(483.0, 356.0)
 pub const on_2793 = vec2(489.0, 386.0)
 pub const on_76 = vec2(652.0, 370.0)
-
-pub fn search_4242_by_eye(width: Int = 900, height: Int = 640) -> BrowserTab {
-  tab = open_bowl(width: width, height: height, number: 4242)
-  tab.click("Search by eye")
-  wait(3s)
-  tab
-}
 
 pub fn text_of(tab: BrowserTab, selector: Str) -> Text { tab.texts(css(selector)).join("|") }
 
@@ -89,11 +101,34 @@ pub fn color_of(tab: BrowserTab, crackle: Crackle, spot: Spot) -> TestColor {
   color_at(tab, pixel_of(tab, crackle, spot))
 }
 
+pub type Hand = mouse | finger
+
+// No time passes in any of these steps, so a test has to wait before it reads the canvas.
+pub fn point_at(tab: BrowserTab, pixel: Vector) { tab.point_at(glass(), pixel.x, pixel.y) }
+
+pub fn press_at(tab: BrowserTab, pixel: Vector, hand: Hand = :mouse) {
+  match hand {
+    :mouse => {
+      point_at(tab, pixel)
+      tab.pointer_down()
+    }
+    :finger => tab.finger_down(glass(), pixel.x, pixel.y)
+  }
+}
+
+pub fn release(tab: BrowserTab, hand: Hand = :mouse) {
+  if hand == :mouse { tab.pointer_up() } else { tab.finger_up() }
+}
+
+pub fn tap_at(tab: BrowserTab, pixel: Vector, hand: Hand = :mouse) {
+  press_at(tab, pixel, hand: hand)
+  release(tab, hand: hand)
+}
+
 pub fn drag(tab: BrowserTab, from: Vector, to: Vector) {
-  tab.point_at(glass(), from.x, from.y)
-  tab.pointer_down()
-  tab.point_at(glass(), to.x, to.y)
-  tab.pointer_up()
+  press_at(tab, from)
+  point_at(tab, to)
+  release(tab)
 }
 
 // Drags a spot to near the middle of the lens, and returns the pixel that it's then at.
@@ -109,9 +144,8 @@ pub fn bring_near(tab: BrowserTab, crackle: Crackle, spot: Spot) -> Vector {
   pixel
 }
 
-pub fn click_spot(tab: BrowserTab, crackle: Crackle, spot: Spot) {
-  pixel = bring_near(tab, crackle, spot)
-  drag(tab, pixel, pixel)
+pub fn tap_spot(tab: BrowserTab, crackle: Crackle, spot: Spot) {
+  tap_at(tab, bring_near(tab, crackle, spot))
   wait(250ms)
 }
 
@@ -144,7 +178,7 @@ pub fn spot_past(crackle: Crackle, from: Int, to: Int) -> Spot {
 // From the first of these cracks, taps each of the others in turn.
 pub fn tap_along(tab: BrowserTab, crackle: Crackle, numbers: [Int]) {
   for i in 1..numbers.size {
-    click_spot(tab, crackle, spot_past(crackle, numbers[i - 1], numbers[i]))
+    tap_spot(tab, crackle, spot_past(crackle, numbers[i - 1], numbers[i]))
     wait(1s)
   }
 }

@@ -107,7 +107,7 @@ fn look_closely(tab: BrowserTab, place: Vector) {
 
 test "up close, a crack of any age has the shade and the width of its place" {
   set_time_limit(240s)
-  (tab, crackle) = (start_search(), first_bowl())
+  (tab, crackle) = (start_search(:guided), first_bowl())
   for rank in [0, 1, 2, 4, 9, 30, 70, 150, 400, 1000, 2000, 2998] {
     path = crackle.cracks[rank].path
     look_closely(tab, path[path.size / 2].place())
@@ -124,7 +124,7 @@ test "up close, a crack of any age has the shade and the width of its place" {
 // From here all lines are widened, and they're too fine to measure one by one.
 test "from afar, old cracks are drawn no heavier or lighter than young ones" {
   set_time_limit(240s)
-  (tab, crackle) = (start_search(), first_bowl())
+  (tab, crackle) = (start_search(:guided), first_bowl())
   tab.click("Show all")
   wait(3s)
   by_age = [(0, 0), (1, 6), (7, 62), (63, 499), (500, 1999), (2000, 2998)].map(

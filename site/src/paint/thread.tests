@@ -1,34 +1,21 @@
 import json
-import test_tabs { BrowserTab, TestColor, css, open_tab, wait }
+import test_tabs { BrowserTab, TestColor, css, wait }
 import vectors { vec2 }
 import ../playing {
-  blue, bowl_4242, bring_near, click_spot, color_of, is_pin_at, open_bowl, pixel_of, progress, red,
-  tap_along, text_of, wind_to,
+  blue, bowl_4242, bring_near, color_of, is_pin_at, open_bowl, pixel_of, point_at, press_at,
+  progress, red, start_search, tap_along, tap_spot, text_of, wide, wind_to,
 }
 import ../rules/bowl { Ware, cool }
 import ../rules/moves { Move }
 import ../rules/point { direction }
 import ../rules/route { starting_spot }
+import ../rules/trail { Kind }
 import ../sight { Sight, color_at, glass, lens_center }
 
 with test_tabs
 
-// In this window a millimeter is 10 pixels where the magnifier drops.
-fn begin(button: Str, ware: Ware = :celadon, number: Int = 4242) -> BrowserTab {
-  tab = open_tab("/?ware={ware.name}&number={number}")
-  tab.resize(1280, 800)
-  tab.set_frame_rate(4)
-  tab.set_reduced_motion(true)
-  wait(1s)
-  tab.click(button)
-  wait(1s)
-  tab
-}
-
-fn point_at(tab: BrowserTab, pixel: Vector) {
-  tab.point_at(glass(), pixel.x, pixel.y)
-  wait(500ms)
-}
+// Two frames, after which the canvas shows what she has just done.
+const time_to_paint = 500ms
 
 // A pixel on a crack, how many pixels along it that is, and the way across it.
 data Probe { pixel: Vector, along: F64, across: Vector }
@@ -91,9 +78,11 @@ const tip_of_142 = Spot { rank: 141, step: 49 }
 
 test "all of a short crack is lit, pointing changes nothing, and a click chooses that crack" {
   set_time_limit(240s)
-  (tab, crackle, middle) = (begin("Take the magnifier"), bowl_4242(), Spot { rank: 1493, step: 4 })
+  tab = start_search(:guided, number: 4242, window: wide, is_still: true)
+  (crackle, middle) = (bowl_4242(), Spot { rank: 1493, step: 4 })
   (before, kept) = (progress(tab), tab.stored(:session, "moves"))
   point_at(tab, pixel_of(tab, crackle, middle))
+  wait(time_to_paint)
   expect is_lit(tab, crackle, Spot { rank: 1493, step: 0 }, 0.0, 84.0)
   for (number, step) in [(357, 22), (76, 26), (1717, 0)] {
     expect is_unlit(tab, crackle, Spot { rank: number - 1, step })
@@ -108,43 +97,54 @@ test "all of a short crack is lit, pointing changes nothing, and a click chooses
 
 test "guided, the light runs through a T or stops at it, and leaves nothing behind" {
   set_time_limit(240s)
-  (tab, crackle) = (begin("Take the magnifier"), bowl_4242())
+  tab = start_search(:guided, number: 4242, window: wide, is_still: true)
+  crackle = bowl_4242()
   probes = probes_round(tab, crackle, tee_on_76) + probes_round(tab, crackle, tip_of_142)
   bare = probes.map(probe => [0.0, 3.9].map(side => color_beside(tab, probe, side)))
 
   point_at(tab, pixel_of(tab, crackle, Spot { rank: 75, step: 19 }))
+  wait(time_to_paint)
   expect is_lit(tab, crackle, tee_on_76, 30.0, 70.0) and is_unlit(tab, crackle, tip_of_142)
   point_at(tab, pixel_of(tab, crackle, Spot { rank: 141, step: 47 }))
+  wait(time_to_paint)
   expect is_lit(tab, crackle, tip_of_142, 70.0, 0.0) and is_unlit(tab, crackle, tee_on_76)
 
   tab.hover(css("h1"))
-  wait(500ms)
+  wait(time_to_paint)
   expect probes.map(probe => [0.0, 3.9].map(side => color_beside(tab, probe, side))) == bare
 }
 
 test "by eye, the light stops at a T on all three of its arms" {
   set_time_limit(240s)
-  (tab, crackle) = (begin("Search by eye"), bowl_4242())
+  tab = start_search(:by_eye, number: 4242, window: wide, is_still: true)
+  crackle = bowl_4242()
   point_at(tab, pixel_of(tab, crackle, Spot { rank: 75, step: 19 }))
+  wait(time_to_paint)
   expect is_lit(tab, crackle, tee_on_76, 0.0, 50.0) and is_unlit(tab, crackle, tip_of_142)
   point_at(tab, pixel_of(tab, crackle, Spot { rank: 75, step: 15 }))
+  wait(time_to_paint)
   expect is_lit(tab, crackle, tee_on_76, 50.0, 0.0) and is_unlit(tab, crackle, tip_of_142)
   point_at(tab, pixel_of(tab, crackle, Spot { rank: 141, step: 47 }))
+  wait(time_to_paint)
   expect is_lit(tab, crackle, tip_of_142, 70.0, 0.0) and is_unlit(tab, crackle, tee_on_76)
 
   // From here the ring is on the junction itself.
   junction = pixel_of(tab, crackle, tee_on_76)
   point_at(tab, junction.mix(pixel_of(tab, crackle, Spot { rank: 75, step: 16 }), 0.3))
+  wait(time_to_paint)
   expect is_lit(tab, crackle, tee_on_76, 50.0, 0.0)
 }
 
 test "by eye, at the closest zoom, the light is still 50 pixels each way" {
   set_time_limit(240s)
-  (tab, crackle, spot) = (begin("Search by eye"), bowl_4242(), Spot { rank: 141, step: 46 })
+  tab = start_search(:by_eye, number: 4242, window: wide, is_still: true)
+  (crackle, spot) = (bowl_4242(), Spot { rank: 141, step: 46 })
   point_at(tab, pixel_of(tab, crackle, spot))
+  wait(time_to_paint)
   while tab.is_enabled("Zoom in") { tab.scroll_by(glass(), 0.0, -200.0) }
   _ = bring_near(tab, crackle, spot)
   point_at(tab, pixel_of(tab, crackle, spot))
+  wait(time_to_paint)
   expect text_of(tab, ".magnification") == "×36.7" and is_lit(tab, crackle, spot, 50.0, 50.0)
   expect is_pin_at(tab, crackle, starting_spot(crackle))
   tab.reload()
@@ -154,9 +154,10 @@ test "by eye, at the closest zoom, the light is still 50 pixels each way" {
 
 test "the keys light the crack that Enter chooses" {
   set_time_limit(240s)
-  (tab, crackle) = (begin("Take the magnifier"), bowl_4242())
+  tab = start_search(:guided, number: 4242, window: wide, is_still: true)
+  crackle = bowl_4242()
   for key in ["down", "down", "down", "right"] { tab.press(key) }
-  wait(500ms)
+  wait(time_to_paint)
   expect not is_unlit(tab, crackle, Spot { rank: 520, step: 8 })
   center = lens_center(tab)
   for rank, crack in crackle.cracks {
@@ -173,11 +174,13 @@ test "the keys light the crack that Enter chooses" {
 
 test "all round a junction, the crack that's lit is the one that a click or Enter then chooses" {
   set_time_limit(300s)
-  (tab, crackle) = (begin(each("Take the magnifier", "Search by eye")), bowl_4242())
+  tab = start_search(each(Kind.all), number: 4242, window: wide, is_still: true)
+  crackle = bowl_4242()
   arms = [Spot { rank: 1493, step: 2 }, Spot { rank: 1716, step: 0 }]
   var chosen = Set<Int>()
   for i in 0..8 {
     point_at(tab, pixel_of(tab, crackle, arms[0]) + direction(2.4 * F64(i)) * F64(i))
+    wait(time_to_paint)
     [lit] = arms.filter(arm => not is_unlit(tab, crackle, arm)) else panic("just one is lit")
     if i % 2 == 0 {
       tab.pointer_down()
@@ -200,12 +203,15 @@ test "all round a junction, the crack that's lit is the one that a click or Ente
 
 test "a younger crack is lit without a misreading, but nothing is in a drag or after her pick" {
   set_time_limit(240s)
-  (tab, crackle, spot) = (begin("Take the magnifier"), bowl_4242(), Spot { rank: 2792, step: 4 })
+  tab = start_search(:guided, number: 4242, window: wide, is_still: true)
+  (crackle, spot) = (bowl_4242(), Spot { rank: 2792, step: 4 })
   pixel = pixel_of(tab, crackle, spot)
   point_at(tab, pixel)
+  wait(time_to_paint)
   expect not is_unlit(tab, crackle, spot) and text_of(tab, ".score dd") == "0|0|0"
   tab.pointer_down()
   point_at(tab, pixel + vec2(60.0, 0.0))
+  wait(time_to_paint)
   expect is_unlit(tab, crackle, spot)
   tab.pointer_up()
 
@@ -218,6 +224,7 @@ test "a younger crack is lit without a misreading, but nothing is in a drag or a
   pixel_on_76 = Sight.of_whole_bowl(tab).pixel_at(tee_on_76.point(crackle).place())
   bare = colors_near(tab, pixel_on_76)
   point_at(tab, pixel_on_76)
+  wait(time_to_paint)
   expect colors_near(tab, pixel_on_76) == bare
 }
 
@@ -231,31 +238,34 @@ test "neither the welcome nor a finger has a light" {
   pixel_on_76 = Sight.of_whole_bowl(tab).pixel_at(tee_on_76.point(crackle).place())
   bare = colors_near(tab, pixel_on_76)
   point_at(tab, pixel_on_76)
+  wait(time_to_paint)
   expect colors_near(tab, pixel_on_76) == bare
 
   tab.click("Take the magnifier")
   wait(3s)
   pixel = pixel_of(tab, crackle, tee_on_76)
-  tab.finger_down(glass(), pixel.x, pixel.y)
+  press_at(tab, pixel, hand: :finger)
   tab.finger_move(glass(), pixel.x + 1.0, pixel.y)
-  wait(500ms)
+  wait(time_to_paint)
   expect is_unlit(tab, crackle, tee_on_76)
 }
 
 test "the light shows beside her thread, a hint and a misreading, and hides none, nor her pin" {
   set_time_limit(240s)
-  (tab, crackle) = (begin("Take the magnifier"), bowl_4242())
+  tab = start_search(:guided, number: 4242, window: wide, is_still: true)
+  crackle = bowl_4242()
   tap_along(tab, crackle, [1717, 1494, 76])
   pin = Spot { rank: 75, step: 20 }
-  click_spot(tab, crackle, pin)
+  tap_spot(tab, crackle, pin)
   tab.click("Hint")
   wait(1s)
-  click_spot(tab, crackle, Spot { rank: 141, step: 45 })
+  tap_spot(tab, crackle, Spot { rank: 141, step: 45 })
   wait(1s)
   expect is_lit(tab, crackle, Spot { rank: 141, step: 45 }, 50.0, 35.0)
   expect color_of(tab, crackle, Spot { rank: 141, step: 47 }) == red
 
   point_at(tab, pixel_of(tab, crackle, Spot { rank: 75, step: 18 }))
+  wait(time_to_paint)
   expect is_lit(tab, crackle, Spot { rank: 75, step: 18 }, 50.0, 50.0)
   expect [14, 20, 22].map(step => color_of(tab, crackle, Spot { rank: 75, step }))
     == [blue, red, playing.gold]
@@ -264,9 +274,11 @@ test "the light shows beside her thread, a hint and a misreading, and hides none
 test "her own crack is lit on the other two wares, too" {
   set_time_limit(300s)
   ware = each(Ware.ivory, Ware.sky)
-  (tab, crackle) = (begin("Take the magnifier", ware: ware, number: 3), cool(ware, 3).crackle)
+  tab = start_search(:guided, ware: ware, number: 3, window: wide, is_still: true)
+  crackle = cool(ware, 3).crackle
   start = starting_spot(crackle)
   expect is_unlit(tab, crackle, start)
   point_at(tab, pixel_of(tab, crackle, start))
+  wait(time_to_paint)
   expect not is_unlit(tab, crackle, start) and color_of(tab, crackle, start) == red
 }

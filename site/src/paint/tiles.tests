@@ -92,7 +92,7 @@ fn wrongly_drawn(tab: BrowserTab, crackle: Crackle, known: Extremes, opened: Int
 
 test "wound either way, a replay shows just the cracks that have opened" {
   set_time_limit(240s)
-  (tab, crackle) = (start_search(), first_bowl())
+  (tab, crackle) = (start_search(:guided), first_bowl())
   known = start_replay(tab, crackle)
   for (seconds, opened) in [
     ("6.25", 2), ("9.8", 9), ("16", 227), ("21", 1931), ("18", 618), ("13", 44),
@@ -104,7 +104,7 @@ test "wound either way, a replay shows just the cracks that have opened" {
 
 test "a replay shows just those after it has played, or was wound while she was zoomed in" {
   set_time_limit(240s)
-  (tab, crackle) = (start_search(), first_bowl())
+  (tab, crackle) = (start_search(:guided), first_bowl())
   known = start_replay(tab, crackle)
   wind_to(tab, "16")
   tab.click("Play")

@@ -1,8 +1,8 @@
 import random { Rng }
 import test_tabs { BrowserTab, css, wait }
 import ../playing {
-  bowl_4242, click_spot, color_of, first_bowl, is_pin_at, next_older, open_bowl, progress, red,
-  search_4242_by_eye, spot_past, start_search, tap_along, text_of, wind_to,
+  bowl_4242, color_of, first_bowl, is_pin_at, next_older, open_bowl, progress, red, spot_past,
+  start_search, tap_along, tap_spot, text_of, wind_to,
 }
 import ../rules/crackle { Crackle }
 import ../sight { glass, lens_center }
@@ -20,17 +20,17 @@ fn wander(tab: BrowserTab, crackle: Crackle, edit rng: Rng) {
     match deed {
       :go_older => {
         older = next_older(crackle, held)
-        click_spot(tab, crackle, older)
+        tap_spot(tab, crackle, older)
         held = older.rank
       }
-      :go_along => click_spot(tab, crackle, middle_of(crackle, held))
+      :go_along => tap_spot(tab, crackle, middle_of(crackle, held))
       :misread => if crackle.cracks.find_where(crack => crack.ends_on(:crack(held))) is some(rank) {
-        click_spot(tab, crackle, middle_of(crackle, rank))
+        tap_spot(tab, crackle, middle_of(crackle, rank))
       }
-      :tap_afar => click_spot(tab, crackle, middle_of(crackle, 2000 + rng.below(999)))
+      :tap_afar => tap_spot(tab, crackle, middle_of(crackle, 2000 + rng.below(999)))
       :leap => {
         held = 100 + rng.below(400)
-        click_spot(tab, crackle, middle_of(crackle, held))
+        tap_spot(tab, crackle, middle_of(crackle, held))
         tab.click("Start a new thread there")
       }
       :take_hint => tab.click("Hint")
@@ -63,8 +63,8 @@ fn leave_and_return(tab: BrowserTab, absence: Absence) {
 
 test "a reload keeps her thread" {
   set_time_limit(120s)
-  (tab, crackle) = (start_search(), first_bowl())
-  click_spot(tab, crackle, next_older(crackle, route.starting_spot(crackle).rank))
+  (tab, crackle) = (start_search(:guided), first_bowl())
+  tap_spot(tab, crackle, next_older(crackle, route.starting_spot(crackle).rank))
   tab.reload()
   wait(1s)
   expect text_of(tab, ".note h2, .score dd, .lede strong") == "Older!|1|0|0"
@@ -72,7 +72,7 @@ test "a reload keeps her thread" {
 
 test "whatever she has done, and however she leaves, she comes back to it" {
   set_time_limit(240s)
-  (tab, crackle) = (start_search(), first_bowl())
+  (tab, crackle) = (start_search(:guided), first_bowl())
   absence = each(Absence.reload, Absence.other_bowl, Absence.fragment)
   var rng = random.new(Int(absence))
   wander(tab, crackle, edit rng)
@@ -89,9 +89,9 @@ test "whatever she has done, and however she leaves, she comes back to it" {
 
 test "after a reload, the lens is on her pin and the keys are on the bowl" {
   set_time_limit(120s)
-  (tab, crackle) = (start_search(), first_bowl())
+  (tab, crackle) = (start_search(:guided), first_bowl())
   far = Spot { rank: 1, step: 60 }
-  click_spot(tab, crackle, far)
+  tap_spot(tab, crackle, far)
   tab.click("Start a new thread there")
   tab.reload()
   wait(4s)
@@ -119,16 +119,16 @@ test "she can play if nothing can be saved, or if what was saved can't be read" 
   wait(3s)
   expect tab.has_text(css("body"), "a reload would lose it") == is_full
   older = next_older(crackle, route.starting_spot(crackle).rank)
-  click_spot(tab, crackle, older)
+  tap_spot(tab, crackle, older)
   tab.click("Hint")
   wait(1s)
-  click_spot(tab, crackle, next_older(crackle, older.rank))
+  tap_spot(tab, crackle, next_older(crackle, older.rank))
   expect text_of(tab, ".note h2, .score dd") == "Older!|2|0|1"
 }
 
 test "a reload keeps a search by eye, its steps back and the sound's switch" {
   set_time_limit(120s)
-  (tab, crackle) = (search_4242_by_eye(), bowl_4242())
+  (tab, crackle) = (start_search(:by_eye, number: 4242), bowl_4242())
   tab.click("Sound")
   tap_along(tab, crackle, [1717, 1494, 76, 142])
   tab.click("Step back")
@@ -158,8 +158,8 @@ test "a search that was saved before there were two kinds opens as guided" {
 
 test "starting over asks only before her pick, and forgets only this bowl's search" {
   set_time_limit(240s)
-  (tab, crackle) = (start_search(), first_bowl())
-  click_spot(tab, crackle, next_older(crackle, route.starting_spot(crackle).rank))
+  (tab, crackle) = (start_search(:guided), first_bowl())
+  tap_spot(tab, crackle, next_older(crackle, route.starting_spot(crackle).rank))
   on_first_bowl = progress(tab)
   tab.visit("/?ware=celadon&number=4242")
   wait(1s)
@@ -187,7 +187,7 @@ test "starting over asks only before her pick, and forgets only this bowl's sear
 
 test "after starting over, before her pick or in the replay, the other search starts afresh" {
   set_time_limit(120s)
-  (tab, crackle) = (search_4242_by_eye(), bowl_4242())
+  (tab, crackle) = (start_search(:by_eye, number: 4242), bowl_4242())
   tap_along(tab, crackle, [1717, 2793])
   has_picked = each(false, true)
   if has_picked {

@@ -2,8 +2,9 @@ import math { tau }
 import random
 import test_tabs { BrowserTab, css, role, wait }
 import ../playing {
-  bowl_4242, bring_near, click_spot, drag, first_bowl, is_pin_at, next_older, on_1494, on_76,
-  open_bowl, pin_number, pixel_of, progress, start_search, text_of,
+  Hand, bowl_4242, bring_near, drag, first_bowl, is_pin_at, next_older, on_1494, on_76, open_bowl,
+  pin_number, pixel_of, point_at, press_at, progress, release, start_search, tap_at, tap_spot,
+  text_of, wide,
 }
 import ../rules/point { direction }
 import ../rules/route { starting_spot }
@@ -12,44 +13,23 @@ import ../sight { Sight, glass, lens_center }
 
 with test_tabs
 
-type Hand = mouse | finger
-
-fn press_with(tab: BrowserTab, hand: Hand, pixel: Vector) {
-  match hand {
-    :mouse => {
-      tab.point_at(glass(), pixel.x, pixel.y)
-      tab.pointer_down()
-    }
-    :finger => tab.finger_down(glass(), pixel.x, pixel.y)
-  }
-}
-
-fn lift_with(tab: BrowserTab, hand: Hand) {
-  if hand == :mouse { tab.pointer_up() } else { tab.finger_up() }
-}
-
-fn tap_with(tab: BrowserTab, hand: Hand, pixel: Vector) {
-  press_with(tab, hand, pixel)
-  lift_with(tab, hand)
-}
-
 test "a double click on an older crack is one step, even at the edge of the lens" {
   set_time_limit(120s)
-  (tab, crackle) = (start_search(), first_bowl())
+  (tab, crackle) = (start_search(:guided), first_bowl())
   edge = vec2(266.0, 120.0)
   drag(tab, pixel_of(tab, crackle, next_older(crackle, starting_spot(crackle).rank)), edge)
   tab.set_frame_rate(20)
   wait(250ms)
-  drag(tab, edge, edge)
+  tap_at(tab, edge)
   wait(150ms)
-  drag(tab, edge, edge)
+  tap_at(tab, edge)
   expect text_of(tab, ".note h2, .score dd") == "Older!|1|0|0"
 }
 
 test "pressing Enter twice for a hint isn't a misreading" {
   set_time_limit(120s)
-  (tab, crackle) = (start_search(), first_bowl())
-  click_spot(tab, crackle, next_older(crackle, starting_spot(crackle).rank))
+  (tab, crackle) = (start_search(:guided), first_bowl())
+  tap_spot(tab, crackle, next_older(crackle, starting_spot(crackle).rank))
   tab.press_in("Hint", "enter")
   wait(150ms)
   tab.press("enter")
@@ -58,7 +38,7 @@ test "pressing Enter twice for a hint isn't a misreading" {
 
 test "anywhere in the lens, a double tap does just what its first tap did" {
   set_time_limit(240s)
-  (tab, crackle) = (start_search(), first_bowl())
+  (tab, crackle) = (start_search(:guided), first_bowl())
   hand = each(Hand.mouse, Hand.finger)
   tab.set_reduced_motion(each(false, true))
   middle = Sight.of_search(tab).middle()
@@ -67,11 +47,11 @@ test "anywhere in the lens, a double tap does just what its first tap did" {
     spot = next_older(crackle, spot.rank)
     pixel = middle + direction(tau * rng.float()) * (120.0 + 110.0 * rng.float())
     drag(tab, bring_near(tab, crackle, spot), pixel)
-    tap_with(tab, hand, pixel)
+    tap_at(tab, pixel, hand: hand)
     after_one = progress(tab)
     expect after_one.starts_with("Older!")
     wait(250ms)
-    tap_with(tab, hand, pixel + direction(tau * rng.float()) * 3.0)
+    tap_at(tab, pixel + direction(tau * rng.float()) * 3.0, hand: hand)
     expect progress(tab) == after_one
     wait(1s)
   }
@@ -82,7 +62,7 @@ test "after any button that hands the keys to the bowl, a second Enter chooses n
   (tab, gap) = (open_bowl(), each(250ms, 3s))
   for button in ["Take the magnifier", "Hint", "Start a new thread there", "Find my pin"] {
     if button == "Start a new thread there" {
-      click_spot(tab, first_bowl(), Spot { rank: 1, step: 60 })
+      tap_spot(tab, first_bowl(), Spot { rank: 1, step: 60 })
     }
 
     tab.press_in(button, "enter")
@@ -100,13 +80,14 @@ test "taps still work after a finger was on the bowl as another was fired" {
   tab.click("Other bowls")
   tab.click("Celadon bowl")
   wait(1s)
-  press_with(tab, :finger, Sight.of_whole_bowl(tab).middle())
+  press_at(tab, Sight.of_whole_bowl(tab).middle(), hand: :finger)
   tab.back()
-  lift_with(tab, :finger)
+  release(tab, hand: :finger)
   wait(1s)
   tab.click("Take the magnifier")
   wait(3s)
-  tap_with(tab, :finger, pixel_of(tab, crackle, next_older(crackle, starting_spot(crackle).rank)))
+  older = pixel_of(tab, crackle, next_older(crackle, starting_spot(crackle).rank))
+  tap_at(tab, older, hand: :finger)
   expect text_of(tab, ".note h2") == "Older!"
 }
 
@@ -117,7 +98,7 @@ test "whatever gesture was under way on the last bowl, the next one starts with 
   tab.click("Other bowls")
   tab.click("Celadon bowl")
   wait(1s)
-  press_with(tab, hand, vec2(200.0, 300.0))
+  press_at(tab, vec2(200.0, 300.0), hand: hand)
   if is_pinch {
     tab.finger_down(glass(), 300.0, 300.0, finger: 2)
     tab.finger_move(glass(), 340.0, 300.0, finger: 2)
@@ -125,22 +106,23 @@ test "whatever gesture was under way on the last bowl, the next one starts with 
 
   tab.back()
   wait(each(0s, 1s))
-  lift_with(tab, hand)
+  release(tab, hand: hand)
   if is_pinch { tab.finger_up(finger: 2) }
   wait(1s)
   tab.click("Take the magnifier")
   wait(3s)
 
   start = starting_spot(crackle)
-  tab.point_at(glass(), 100.0, 320.0)
-  tap_with(tab, hand, pixel_of(tab, crackle, next_older(crackle, start.rank)))
+  point_at(tab, vec2(100.0, 320.0))
+  tap_at(tab, pixel_of(tab, crackle, next_older(crackle, start.rank)), hand: hand)
   expect text_of(tab, ".note h2") == "Older!"
   expect (lens_center(tab) - start.point(crackle).place()).length() < 0.01
 }
 
 test "a double tap that closes the shelf doesn't choose the crack behind it" {
   set_time_limit(120s)
-  (tab, crackle, hand) = (start_search(width: 1280), first_bowl(), each(Hand.mouse, Hand.finger))
+  (tab, crackle) = (start_search(:guided, window: (1280, 640)), first_bowl())
+  hand = each(Hand.mouse, Hand.finger)
   tab.click("Other bowls")
   wait(1s)
   (button, canvas) = (tab.bounding_box("Keep this one"), tab.bounding_box(glass()))
@@ -153,16 +135,12 @@ test "a double tap that closes the shelf doesn't choose the crack behind it" {
   wait(1s)
   tab.click("Keep this one")
   wait(250ms)
-  tap_with(tab, hand, behind)
+  tap_at(tab, behind, hand: hand)
   expect text_of(tab, ".note h2") == "Among the finest cracks"
   wait(1s)
-  tap_with(tab, hand, behind)
+  tap_at(tab, behind, hand: hand)
   expect text_of(tab, ".note h2") == "Older!"
 }
-
-fn search_4242() -> BrowserTab { start_search(width: 1280, height: 800, number: 4242) }
-
-fn point_at(tab: BrowserTab, pixel: Vector) { tab.point_at(glass(), pixel.x, pixel.y) }
 
 fn is_any_lit(tab: BrowserTab) -> Bool { tab.count(css("#glass.aiming")) == 1 }
 
@@ -170,9 +148,9 @@ const along_76 = Spot { rank: 75, step: 26 }
 
 test "after Step back, Enter chooses a lit crack, and with none lit it steps back again" {
   set_time_limit(120s)
-  (tab, crackle) = (search_4242(), bowl_4242())
-  tap_with(tab, :mouse, on_1494)
-  tap_with(tab, :mouse, on_76)
+  (tab, crackle) = (start_search(:guided, number: 4242, window: wide), bowl_4242())
+  tap_at(tab, on_1494)
+  tap_at(tab, on_76)
   tab.click("Step back")
   wait(1s)
   point_at(tab, pixel_of(tab, crackle, along_76))
@@ -186,7 +164,7 @@ test "after Step back, Enter chooses a lit crack, and with none lit it steps bac
 
 test "a lit crack gets the keys after Sound and Zoom in, and tabbing to Hint puts it out" {
   set_time_limit(120s)
-  (tab, crackle) = (search_4242(), bowl_4242())
+  (tab, crackle) = (start_search(:guided, number: 4242, window: wide), bowl_4242())
   tab.click("Sound")
   point_at(tab, on_1494)
   tab.press("enter")
@@ -214,13 +192,13 @@ fn tab_to_control(tab: BrowserTab, index: Int) {
 
 test "wherever the focus is, a lit crack gets the keys, and tabbing to a button puts it out" {
   set_time_limit(300s)
-  (tab, crackle) = (search_4242(), bowl_4242())
+  (tab, crackle) = (start_search(:guided, number: 4242, window: wide), bowl_4242())
   tab.set_reduced_motion(true)
 
   // With a junction behind her, and after a crack that doesn't meet hers, every button is there.
   apart = Spot { rank: 141, step: 45 }
-  tap_with(tab, :mouse, on_1494)
-  click_spot(tab, crackle, apart)
+  tap_at(tab, on_1494)
+  tap_spot(tab, crackle, apart)
   (pixel, screen) = (pixel_of(tab, crackle, apart), tab.screen())
   expect tab.count(css("button:enabled")) == 11
   for index in 0..=tab.count(css("button:enabled")) {
@@ -248,7 +226,7 @@ test "wherever the focus is, a lit crack gets the keys, and tabbing to a button 
 
 test "with nothing lit, Enter presses the focused button, even if the pointer is on the bowl" {
   set_time_limit(120s)
-  tab = search_4242()
+  tab = start_search(:guided, number: 4242, window: wide)
   tab.click("Sound")
   point_at(tab, on_1494)
   point_at(tab, vec2(20.0, 400.0))
@@ -259,7 +237,7 @@ test "with nothing lit, Enter presses the focused button, even if the pointer is
 
 test "an Enter that's held down on a lit crack chooses once, and presses no button" {
   set_time_limit(120s)
-  tab = search_4242()
+  tab = start_search(:guided, number: 4242, window: wide)
   tab.click("Sound")
   point_at(tab, on_1494)
   tab.key_down("enter")
@@ -273,7 +251,7 @@ test "an Enter that's held down on a lit crack chooses once, and presses no butt
 
 test "a slowish double click on 76 is one junction" {
   set_time_limit(240s)
-  (tab, crackle) = (search_4242(), bowl_4242())
+  (tab, crackle) = (start_search(:guided, number: 4242, window: wide), bowl_4242())
   (gap, pixel, is_still) = each(
     (400ms, on_76, false),
     (480ms, on_76, false),
@@ -282,21 +260,21 @@ test "a slowish double click on 76 is one junction" {
   )
 
   tab.set_reduced_motion(is_still)
-  tap_with(tab, :mouse, on_1494)
+  tap_at(tab, on_1494)
   wait(1s)
   tab.set_frame_rate(10)
-  tap_with(tab, :mouse, pixel)
+  tap_at(tab, pixel)
   wait(gap)
-  tap_with(tab, :mouse, pixel)
+  tap_at(tab, pixel)
   expect text_of(tab, ".note h2, .score dd") == "Older!|2|0|0" and pin_number(tab, crackle) == 76
 }
 
 test "two quick clicks on different cracks both count" {
   set_time_limit(120s)
-  tab = search_4242()
-  tap_with(tab, :mouse, on_1494)
+  tab = start_search(:guided, number: 4242, window: wide)
+  tap_at(tab, on_1494)
   wait(300ms)
-  tap_with(tab, :mouse, on_76)
+  tap_at(tab, on_76)
   expect text_of(tab, ".note h2, .score dd") == "Older!|2|0|0"
 }
 
@@ -307,7 +285,7 @@ type Target = bowl | shelf_button | shelf_backdrop | question_button
 fn tap_first(tab: BrowserTab, hand: Hand, target: Target) -> Vector {
   canvas = tab.bounding_box(glass())
   if target == :bowl {
-    tap_with(tab, hand, on_76)
+    tap_at(tab, on_76, hand: hand)
     return on_76
   }
 
@@ -328,20 +306,20 @@ fn tap_first(tab: BrowserTab, hand: Hand, target: Target) -> Vector {
     tab.finger_down(name, x, y)
   }
 
-  lift_with(tab, hand)
+  release(tab, hand: hand)
   expect tab.count(css("dialog")) == 0
   vec2(box.x + x - canvas.x, box.y + y - canvas.y)
 }
 
 fn does_choose(tab: BrowserTab, hand: Hand, pixel: Vector) -> Bool {
   kept = tab.stored(:session, "moves")
-  tap_with(tab, hand, pixel)
+  tap_at(tab, pixel, hand: hand)
   tab.stored(:session, "moves") != kept
 }
 
 // From here, every pixel of the bowl is near a crack, and no choice moves the lens.
 fn search_from_afar() -> BrowserTab {
-  tab = search_4242()
+  tab = start_search(:guided, number: 4242, window: wide)
   tab.click("Show all")
   wait(1s)
   tab
@@ -372,9 +350,9 @@ test "a second press counts from when it starts, a third is no better, and Escap
   kept = tab.stored(:session, "moves")
   for _ in 0..2 {
     wait(450ms)
-    press_with(tab, :mouse, on_76)
+    press_at(tab, on_76)
     wait(100ms)
-    tab.pointer_up()
+    release(tab)
     expect tab.stored(:session, "moves") == kept
   }
 

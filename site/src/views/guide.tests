@@ -1,7 +1,7 @@
 import test_tabs { css, wait }
 import ../playing {
-  bowl_4242, click_spot, color_of, gold, is_pin_at, red, search_4242_by_eye, spot_past,
-  start_search, tap_along, text_of, thread_and_pin,
+  bowl_4242, color_of, gold, is_pin_at, red, spot_past, start_search, tap_along, tap_spot, text_of,
+  thread_and_pin,
 }
 import ../rules/route { starting_spot }
 import ../rules/trail { Spot }
@@ -11,7 +11,7 @@ with test_tabs
 
 test "guided, a step back keeps her misreadings and hints, and undoes a new thread" {
   set_time_limit(240s)
-  (tab, crackle) = (start_search(number: 4242), bowl_4242())
+  (tab, crackle) = (start_search(:guided, number: 4242), bowl_4242())
   start = starting_spot(crackle)
   expect tab.is_disabled("Step back")
   tap_along(tab, crackle, [1717, 2793])
@@ -26,7 +26,7 @@ test "guided, a step back keeps her misreadings and hints, and undoes a new thre
 
   tap_along(tab, crackle, [1717, 1494, 76])
   (before, pin) = (thread_and_pin(tab), spot_past(crackle, 1494, 76))
-  click_spot(tab, crackle, Spot { rank: 0, step: 100 })
+  tap_spot(tab, crackle, Spot { rank: 0, step: 100 })
   tab.click("Start a new thread there")
   expect text_of(tab, ".score dd") == "0|1|1"
   tab.click("Step back")
@@ -37,7 +37,7 @@ test "guided, a step back keeps her misreadings and hints, and undoes a new thre
 
 test "Enter repeats a step back, and the arrow keys go on panning" {
   set_time_limit(120s)
-  (tab, crackle) = (start_search(number: 4242), bowl_4242())
+  (tab, crackle) = (start_search(:guided, number: 4242), bowl_4242())
   tap_along(tab, crackle, [1717, 1494, 76, 18])
   tab.click("Step back")
   wait(1s)
@@ -57,7 +57,7 @@ test "by eye, an older crack and a younger one get the same words and marks" {
   crackle = bowl_4242()
   var screens = List<Text>()
   for number in [1494, 2793] {
-    (tab, spot) = (search_4242_by_eye(), spot_past(crackle, 1717, number))
+    (tab, spot) = (start_search(:by_eye, number: 4242), spot_past(crackle, 1717, number))
     tap_along(tab, crackle, [1717, number])
     expect is_pin_at(tab, crackle, spot) and color_of(tab, crackle, spot) == red
     expect color_of(tab, crackle, starting_spot(crackle)) == gold

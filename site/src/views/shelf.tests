@@ -16,7 +16,7 @@ test "an address that names no bowl gets one, which a reload keeps" {
 
 test "another bowl starts afresh, even in the middle of a replay" {
   set_time_limit(120s)
-  tab = start_search()
+  tab = start_search(:guided)
   tab.click("Hint")
   tab.click("Other bowls")
   tab.click("Keep this one")

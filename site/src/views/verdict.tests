@@ -1,9 +1,9 @@
-import test_tabs { BoundingBox, BrowserTab, TestColor, css, open_tab, wait }
+import test_tabs { BoundingBox, BrowserTab, TestColor, css, wait }
 import vectors { vec2 }
 import ../paint/probes { is_near }
 import ../playing {
-  blue, bowl_4242, click_spot, drag, first_bowl, gold, is_pin_at, next_older, red,
-  search_4242_by_eye, spot_past, start_search, tap_along, text_of, wind_to,
+  blue, bowl_4242, first_bowl, gold, is_pin_at, next_older, red, spot_past, start_search, tap_along,
+  tap_at, tap_spot, text_of, wind_to,
 }
 import ../rules/bowl { cool }
 import ../rules/crackle { Crack, Crackle }
@@ -19,7 +19,7 @@ fn pick_crack(tab: BrowserTab, crackle: Crackle, goal: Int) -> List<Int> {
   var ranks: List<Int> = [spot.rank]
   while spot.rank != goal {
     spot = next_older(crackle, spot.rank)
-    click_spot(tab, crackle, spot)
+    tap_spot(tab, crackle, spot)
     ranks.push(spot.rank)
   }
 
@@ -81,7 +81,7 @@ fn shows_fine_cracks(tab: BrowserTab) -> Bool {
 
 test "the right pick is confirmed, but not before the replay has shown it" {
   set_time_limit(120s)
-  (tab, crackle) = (start_search(), first_bowl())
+  (tab, crackle) = (start_search(:guided), first_bowl())
   ranks = pick_crack(tab, crackle, 0)
   wait(4s)
   expect text_of(tab, ".note h2, .lineage li") == "Back into the fire"
@@ -108,11 +108,11 @@ test "the right pick is confirmed, but not before the replay has shown it" {
 
 test "a wrong pick is given its true place, and can't be changed afterward" {
   set_time_limit(120s)
-  (tab, crackle) = (start_search(), first_bowl())
+  (tab, crackle) = (start_search(:guided), first_bowl())
   _ = pick_crack(tab, crackle, 2)
   wind_to(tab, "24")
   wait(2s)
-  drag(tab, pixel_on(tab, crackle, 0), pixel_on(tab, crackle, 0))
+  tap_at(tab, pixel_on(tab, crackle, 0))
   expect text_of(tab, ".note h2") == "Yours was crack no. 3"
   expect text_of(tab, ".note p").starts_with("The first, in gold, was 1 junction further back.")
   expect color_on(tab, crackle, 0) == gold and color_on(tab, crackle, 2) == red
@@ -120,7 +120,7 @@ test "a wrong pick is given its true place, and can't be changed afterward" {
 
 test "by eye, she wins in spite of a misreading, which is marked once the first crack has shown" {
   set_time_limit(240s)
-  (tab, crackle) = (search_4242_by_eye(), bowl_4242())
+  (tab, crackle) = (start_search(:by_eye, number: 4242), bowl_4242())
   tap_along(tab, crackle, [1717, 1494, 76, 142, 29, 5, 3, 2, 1])
   tab.click("My pin is on the first crack")
   wind_to(tab, "4.5")
@@ -164,7 +164,7 @@ test "by eye, she wins in spite of a misreading, which is marked once the first 
 
 test "by eye, a misreading that she took back doesn't count" {
   set_time_limit(240s)
-  (tab, crackle) = (search_4242_by_eye(), bowl_4242())
+  (tab, crackle) = (start_search(:by_eye, number: 4242), bowl_4242())
   tap_along(tab, crackle, [1717, 1494, 76, 142])
   tab.click("Step back")
   wait(1s)
@@ -178,7 +178,7 @@ test "by eye, a misreading that she took back doesn't count" {
 
 test "by eye, a crack may be listed twice, and a wrong pick is shown the way back" {
   set_time_limit(240s)
-  (tab, crackle) = (search_4242_by_eye(), bowl_4242())
+  (tab, crackle) = (start_search(:by_eye, number: 4242), bowl_4242())
   tap_along(tab, crackle, [1717, 2793, 1717, 521])
   tab.click("My pin is on the first crack")
   wind_to(tab, "4.5")
@@ -207,13 +207,8 @@ fn is_on_screen(box: BoundingBox) -> Bool {
 
 test "on a phone and the largest bowl, she can see the T and reach the whole way back" {
   set_time_limit(300s)
-  (tab, crackle) = (open_tab("/?ware=sky&number=3"), cool(:sky, 3).crackle)
-  tab.resize(390, 800)
-  tab.set_frame_rate(4)
-  tab.set_reduced_motion(true)
-  wait(1s)
-  tab.click("Take the magnifier")
-  wait(1s)
+  tab = start_search(:guided, ware: :sky, number: 3, window: (390, 800), is_still: true)
+  crackle = cool(:sky, 3).crackle
   expect tab.is_visible(css(".finish .tee")) and is_on_screen(tab.bounding_box(css(".finish .tee")))
   expect tab.bounding_boxes(css("button")).all(is_on_screen)
   tab.click("Hint")
