@@ -2,10 +2,12 @@
 // A high-contrast theme replaces the page's colors. A page test can't set one, or read any pixels
 // but a canvas's, so this looks at Chromium's pictures of the buttons.
 import assert from "node:assert";
-import { inTab } from "./lib/chromium.mjs";
+import { test } from "node:test";
+import { addToPages, click, command, run } from "./lib/chromium.mjs";
+import { openWith, pickAndWindTo, press, settle, useWideWindow } from "./lib/playing.mjs";
 
-// This function runs in the page, before the page's own script.
-function addHelpers() {
+await useWideWindow();
+await addToPages(() => {
   // Each enabled button that's in front, with the part of the window that's inside its border.
   window.buttons = () =>
     [...(document.querySelector("dialog") ?? document).querySelectorAll("button:enabled")]
@@ -28,26 +30,25 @@ function addHelpers() {
     }
     return (Math.max(...lights) + 0.05) / (Math.min(...lights) + 0.05);
   };
-}
+});
 
-await inTab(addHelpers, async ({ run, visit, click, resize, command }) => {
-  const settle = () => run("picture().then(() => {})");
-  const screenshot = async clip => (await command("Page.captureScreenshot", { clip })).data;
-  const contrastIn = (png, inside) => run(`contrastIn("${png}", ${JSON.stringify(inside)})`);
-  const setTheme = (forced, scheme) =>
-    command("Emulation.setEmulatedMedia", {
-      features: [{ name: "forced-colors", value: forced }, { name: "prefers-color-scheme", value: scheme }],
-    });
+const screenshot = async clip => (await command("Page.captureScreenshot", { clip })).data;
+const contrastIn = (png, inside) => run(`contrastIn("${png}", ${JSON.stringify(inside)})`);
+const setTheme = (forced, scheme) =>
+  command("Emulation.setEmulatedMedia", {
+    features: [{ name: "forced-colors", value: forced }, { name: "prefers-color-scheme", value: scheme }],
+  });
 
-  await resize(1280, 800);
-  await visit("/?ware=celadon&number=4242");
-  await settle();
-  const { inside: sound } = (await run("buttons()")).find(button => button.name === "Sound");
-
-  // In ordinary colors, it's a bare icon like the one beside it.
+test("in ordinary colors, Sound is a bare icon like the one beside it", async () => {
+  await setTheme("none", "light");
+  await openWith();
   const background = `getComputedStyle(document.querySelector("[aria-label=Sound]")).backgroundColor`;
   assert.equal(await run(background), "rgba(0, 0, 0, 0)");
+});
 
+test("with forced colors, Sound can be seen, and looks different on and off", async () => {
+  await openWith();
+  const { inside: sound } = (await run("buttons()")).find(button => button.name === "Sound");
   for (const scheme of ["light", "dark"]) {
     await setTheme("active", scheme);
     const looks = [];
@@ -60,19 +61,20 @@ await inTab(addHelpers, async ({ run, visit, click, resize, command }) => {
 
     assert(looks[0] !== looks[1], `Sound looks the same on and off, in ${scheme}`);
   }
+});
 
-  // On every screen, what's on each button stands out, whether or not it's pressed or current.
+test("on every screen, what's on each button stands out, even if it's pressed or current", async () => {
   const unseen = new Set();
-  for (const step of [
-    "",
-    "press('Take the magnifier')",
-    "press('Start over')",
-    "press('Keep searching'); press('Hint')",
-    "press('My pin is on the first crack'); windTo(24)",
-    "document.querySelector('.junction').click()",
-    "press('Other bowls')",
+  for (const arrive of [
+    () => openWith(),
+    () => press("Take the magnifier"),
+    () => press("Start over"),
+    () => press("Keep searching").then(() => press("Hint")),
+    () => pickAndWindTo(24),
+    () => press("Junction from 1,717 to 1,494"),
+    () => press("Other bowls"),
   ]) {
-    await run(step);
+    await arrive();
     for (const scheme of ["light", "dark"]) {
       await setTheme("active", scheme);
       await settle();

@@ -2,10 +2,11 @@
 // A browser wipes every canvas when its GPU restarts, and then sends "contextrestored". A page test
 // has no step for that, so this does it to the built site, in Chromium.
 import assert from "node:assert";
-import { inTab } from "./lib/chromium.mjs";
+import { test } from "node:test";
+import { addToPages, run } from "./lib/chromium.mjs";
+import { open, pickAndWindTo, picture, press, settle } from "./lib/playing.mjs";
 
-// This function runs in the page, before the page's own script.
-function addHelpers() {
+await addToPages(() => {
   const pens = new Set();
   const getContext = HTMLCanvasElement.prototype.getContext;
   HTMLCanvasElement.prototype.getContext = function (...options) {
@@ -20,24 +21,23 @@ function addHelpers() {
       for (const pen of [...pens]) pen.canvas.dispatchEvent(new Event(name));
     }
   };
-}
+});
 
-await inTab(addHelpers, async ({ run, visit }) => {
-  await visit("/?ware=celadon&number=1");
-  const after = step => run(`${step}; picture()`);
+const wipe = () => run("wipe()").then(settle);
+const wipeOutOfSight = () => press("Show all").then(wipe).then(() => press("Hint"));
 
-  // At each stage she must get back the very same picture, even one that was out of sight.
+test("at each stage she gets back the very same picture, even one that was out of sight", async () => {
   const failures = [];
-  for (const [stage, arrive, lookAway, lookBack] of [
-    ["the welcome", "", "", ""],
-    ["the search", "press('Take the magnifier')", "", ""],
-    ["a place that she had left", "press('Hint')", "press('Show all')", "press('Hint')"],
-    ["the replay", "press('My pin is on the first crack'); windTo(16)", "", ""],
+  for (const [stage, arrive, lose] of [
+    ["the welcome", () => open(1), wipe],
+    ["the search", () => press("Take the magnifier"), wipe],
+    ["a place that she had left", () => press("Hint"), wipeOutOfSight],
+    ["the replay", () => pickAndWindTo(16), wipe],
   ]) {
-    const before = await after(arrive);
-    await after(lookAway);
-    await after("wipe()");
-    if (await after(lookBack) !== before) failures.push(stage);
+    await arrive();
+    const before = await picture();
+    await lose();
+    if (await picture() !== before) failures.push(stage);
   }
 
   assert(failures.length === 0, `the picture didn't come back in: ${failures.join(", ")}`);

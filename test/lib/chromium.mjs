@@ -1,10 +1,12 @@
 // Serves the built site and drives it in Chromium, for the scripts in test/.
 import assert from "node:assert";
 import { spawn } from "node:child_process";
+import { once } from "node:events";
 import fs from "node:fs";
 import http from "node:http";
 import os from "node:os";
 import path from "node:path";
+import { after } from "node:test";
 
 const { SITE, CHROME, CHROME_PATH } = process.env;
 
@@ -25,11 +27,12 @@ const chromium = spawn(
     "--window-size=900,640", "--remote-debugging-pipe", `--user-data-dir=${profile}`],
   { stdio: ["ignore", "ignore", "ignore", "pipe", "pipe"], timeout: 180_000 },
 );
-chromium.on("close", () => {
+
+// If Chromium goes early, a test that's waiting for it is left with nothing to wait on, and fails.
+const closed = once(chromium, "close").then(() => {
+  server.close();
   fs.rmSync(profile, { recursive: true, force: true, maxRetries: 5 });
-  process.exit();
 });
-process.exitCode = 1;
 
 // Chromium's debugging protocol: JSON messages, each ending in a zero byte.
 const waiting = new Map();
@@ -49,75 +52,53 @@ async function send(method, params, sessionId) {
   return result;
 }
 
-// Runs `steps` in a tab, and sets the exit code. `addHelpers` runs in each page, before its script.
-export async function inTab(addHelpers, steps) {
-  try {
-    const { targetId } = await send("Target.createTarget", { url: "about:blank" });
-    const { sessionId } = await send("Target.attachToTarget", { targetId, flatten: true });
-    const command = (method, params = {}) => send(method, params, sessionId);
-    const run = async expression => {
-      const options = { expression, awaitPromise: true, returnByValue: true };
-      return (await command("Runtime.evaluate", options)).result.value;
-    };
+// A script's tests run one at a time, in this one tab.
+const { targetId } = await send("Target.createTarget", { url: "about:blank" });
+const { sessionId } = await send("Target.attachToTarget", { targetId, flatten: true });
+export const command = (method, params = {}) => send(method, params, sessionId);
+await command("Page.enable");
 
-    const visit = async address => {
-      const loaded = heard("Page.loadEventFired");
-      const url = `http://127.0.0.1:${server.address().port}${address}`;
-      await command("Page.navigate", { url });
-      await loaded;
-    };
+after(() => {
+  send("Browser.close");
+  return closed;
+});
 
-    const click = async ({ x, y }) => {
-      for (const type of ["mousePressed", "mouseReleased"]) {
-        await command("Input.dispatchMouseEvent", { type, x, y, button: "left", clickCount: 1 });
-      }
-    };
+// `setUp` will run in each page, before the page's own script.
+export const addToPages = setUp =>
+  command("Page.addScriptToEvaluateOnNewDocument", { source: `(${setUp})()` });
 
-    const resize = (width, height) =>
-      command("Emulation.setDeviceMetricsOverride", { width, height, deviceScaleFactor: 1, mobile: false });
+export async function run(expression) {
+  const options = { expression, awaitPromise: true, returnByValue: true };
+  return (await command("Runtime.evaluate", options)).result.value;
+}
 
-    // -1 is Back, and 1 is Forward. A page that comes out of the cache has no load event.
-    const go = async offset => {
-      const arrived = heard("Page.frameNavigated");
-      const { currentIndex, entries } = await command("Page.getNavigationHistory");
-      await command("Page.navigateToHistoryEntry", { entryId: entries[currentIndex + offset].id });
-      return { wasCached: (await arrived).params.type === "BackForwardCacheRestore" };
-    };
+export async function visit(address) {
+  const loaded = heard("Page.loadEventFired");
+  await command("Page.navigate", { url: `http://127.0.0.1:${server.address().port}${address}` });
+  await loaded;
+}
 
-    await command("Page.enable");
-    const source = `(${addCommonHelpers})(); (${addHelpers})()`;
-    await command("Page.addScriptToEvaluateOnNewDocument", { source });
-    await steps({ run, visit, click, resize, go, command });
-    process.exitCode = 0;
-  } catch (error) {
-    console.error(error.message);
-  } finally {
-    send("Browser.close");
+// -1 is Back, and 1 is Forward. A page that comes out of the cache has no load event.
+export async function go(offset) {
+  const arrived = heard("Page.frameNavigated");
+  const { currentIndex, entries } = await command("Page.getNavigationHistory");
+  await command("Page.navigateToHistoryEntry", { entryId: entries[currentIndex + offset].id });
+  return { wasCached: (await arrived).params.type === "BackForwardCacheRestore" };
+}
+
+export const resize = (width, height) =>
+  command("Emulation.setDeviceMetricsOverride", { width, height, deviceScaleFactor: 1, mobile: false });
+
+export const mouse = (type, { x, y }, more) => command("Input.dispatchMouseEvent", { type, x, y, ...more });
+
+export async function click(pixel) {
+  for (const type of ["mousePressed", "mouseReleased"]) {
+    await mouse(type, pixel, { button: "left", clickCount: 1 });
   }
 }
 
-function addCommonHelpers() {
-  window.press = label =>
-    [...document.querySelectorAll("button")]
-      .find(button => (button.ariaLabel ?? button.textContent) === label)
-      .click();
-
-  window.windTo = async seconds => {
-    await new Promise(requestAnimationFrame);
-    const slider = document.querySelector("input[type=range]");
-    slider.value = seconds;
-    slider.dispatchEvent(new Event("input", { bubbles: true }));
-  };
-
-  // The picture, once it has stayed the same for 20 frames.
-  window.picture = async () => {
-    let last, frames = 0;
-    while (frames < 20) {
-      await new Promise(requestAnimationFrame);
-      const next = document.querySelector("#glass")?.toDataURL();
-      frames = next && next === last ? frames + 1 : 0;
-      last = next;
-    }
-    return last;
-  };
+export async function keys(...names) {
+  for (const key of names) {
+    for (const type of ["keyDown", "keyUp"]) await command("Input.dispatchKeyEvent", { type, key });
+  }
 }
