@@ -3,9 +3,10 @@
 // may have changed her search meanwhile. A page test has no such cache, so this uses Chromium's.
 import assert from "node:assert";
 import { test } from "node:test";
-import { go, mouse, run, visit } from "./lib/chromium.mjs";
+import { go, mouse, reload, run, visit } from "./lib/chromium.mjs";
 import {
-  choose, comeBack, news, on, open, openWith, pickAndWindTo, picture, press, textOf, useWideWindow,
+  choose, comeBack, news, on, open, openWith, pickAndWindTo, picture, press, settle, textOf,
+  useWideWindow,
 } from "./lib/playing.mjs";
 
 await useWideWindow();
@@ -24,6 +25,23 @@ async function pickAndStartOverOnLaterPage() {
   await openAgain();
   await press("Start over");
 }
+
+test("if her search is as she left it, Back keeps the lens where it was, and a reload doesn't", async () => {
+  await takeMagnifier();
+  await choose(on[1494]);
+  await press("Zoom in");
+
+  // Her pointer leaves the bowl, and takes its light with it.
+  await mouse("mouseMoved", { x: 0, y: 0 });
+  const left = await picture();
+  await visit("/elsewhere");
+  await comeBack();
+  assert(await picture() === left, "the picture isn't as she left it");
+  assert.equal(await textOf(".magnification"), "×17.6");
+  await reload().then(settle);
+  assert.equal(await textOf(".magnification"), "×8.8");
+  assert.equal(await news(), "Older!|1|0|0");
+});
 
 test("a verdict gives way to the search that she has begun since", async () => {
   await pickAndStartOverOnLaterPage();

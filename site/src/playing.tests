@@ -52,7 +52,9 @@ pub fn start_search(
 // Here she starts on crack 1,717, which ends on 1,494 and 521, and 2,793 ends on it.
 pub fn bowl_4242() -> Crackle { cool(:celadon, 4242).crackle }
 
-// Where three of its cracks are on the canvas as the magnifier drops, in the `wide` window.
+// Where four of its cracks are on the canvas as the magnifier drops, in the `wide` window. The
+// canvas starts 368 pixels from the window's left edge.
+pub const on_1717 = vec2(450.0, 409.0)
 pub const on_1494 = vec2(483.0, 356.0)
 pub const on_2793 = vec2(489.0, 386.0)
 pub const on_76 = vec2(652.0, 370.0)

@@ -78,6 +78,12 @@ export async function visit(address) {
   await loaded;
 }
 
+export async function reload() {
+  const loaded = heard("Page.loadEventFired");
+  await command("Page.reload");
+  await loaded;
+}
+
 // -1 is Back, and 1 is Forward. A page that comes out of the cache has no load event.
 export async function go(offset) {
   const arrived = heard("Page.frameNavigated");
@@ -91,14 +97,18 @@ export const resize = (width, height) =>
 
 export const mouse = (type, { x, y }, more) => command("Input.dispatchMouseEvent", { type, x, y, ...more });
 
-export async function click(pixel) {
+export async function click(pixel, button = "left") {
   for (const type of ["mousePressed", "mouseReleased"]) {
-    await mouse(type, pixel, { button: "left", clickCount: 1 });
+    await mouse(type, pixel, { button, clickCount: 1 });
   }
 }
 
+// A dialog goes by Escape's code, where the page goes by each key's name.
 export async function keys(...names) {
   for (const key of names) {
-    for (const type of ["keyDown", "keyUp"]) await command("Input.dispatchKeyEvent", { type, key });
+    const windowsVirtualKeyCode = key === "Escape" ? 27 : 0;
+    for (const type of ["keyDown", "keyUp"]) {
+      await command("Input.dispatchKeyEvent", { type, key, windowsVirtualKeyCode });
+    }
   }
 }

@@ -235,6 +235,24 @@ test "with nothing lit, Enter presses the focused button, even if the pointer is
   expect text_of(tab, ".note h2") == "Among the finest cracks"
 }
 
+test "with nothing lit, Sound keeps an arrow, and with a crack lit it keeps Space but not plus" {
+  set_time_limit(120s)
+  tab = start_search(:guided, number: 4242, window: wide)
+  tab.click("Sound")
+  (center, searched) = (lens_center(tab), progress(tab))
+  tab.press("left")
+  expect lens_center(tab) == center
+    and tab.attribute(role(:button, "Sound"), "aria-pressed") == "false"
+
+  point_at(tab, on_1494)
+  expect is_any_lit(tab)
+  tab.press("space")
+  expect tab.attribute(role(:button, "Sound"), "aria-pressed") == "true"
+  expect progress(tab) == searched and text_of(tab, ".magnification") == "×8.8"
+  tab.press("+")
+  expect text_of(tab, ".magnification") == "×17.6"
+}
+
 test "an Enter that's held down on a lit crack chooses once, and presses no button" {
   set_time_limit(120s)
   tab = start_search(:guided, number: 4242, window: wide)
@@ -276,6 +294,24 @@ test "two quick clicks on different cracks both count" {
   wait(300ms)
   tap_at(tab, on_76)
   expect text_of(tab, ".note h2, .score dd") == "Older!|2|0|0"
+}
+
+test "a drag between two quick clicks at one place makes them separate" {
+  set_time_limit(120s)
+  (tab, crackle) = (start_search(:guided, number: 4242, window: wide), bowl_4242())
+  tap_at(tab, on_76)
+  expect text_of(tab, ".note h2") == "That one doesn’t meet yours"
+  kept = tab.stored(:session, "moves")
+  wait(200ms)
+  does_drag = each(true, false)
+  if does_drag { drag(tab, on_1494, on_76) }
+  wait(200ms)
+  tap_at(tab, on_76)
+  if does_drag {
+    expect text_of(tab, ".note h2") == "Older!" and pin_number(tab, crackle) == 1494
+  } else {
+    expect tab.stored(:session, "moves") == kept
+  }
 }
 
 // What the first tap of a pair falls on.

@@ -6,12 +6,31 @@ with test_tabs
 
 test "an address that names no bowl gets one, which a reload keeps" {
   set_time_limit(120s)
-  tab = open_tab(each("/", "/?ware=teapot&number=-4", "/?number=100000"))
+  (asked, ware, title) = each(
+    ("/", "celadon", "Celadon bowl"),
+    ("/?ware=teapot&number=-4", "celadon", "Celadon bowl"),
+    ("/?number=100000", "celadon", "Celadon bowl"),
+    ("/?ware=sky", "sky", "Sky charger"),
+  )
+
+  tab = open_tab(asked)
   address = tab.address()
-  number = address.strip_prefix("/?ware=celadon&number=")?.to_int() else panic("there's no number")
-  expect 1 <= number <= 99_999
+  number = address.strip_prefix("/?ware={ware}&number=")?.to_int() else panic("there's no number")
+  expect 1 <= number <= 99_999 and text_of(tab, "hgroup p") == "{title} no. {number}"
   tab.reload()
-  expect text_of(tab, "hgroup p") == "Celadon bowl no. {number}"
+  expect text_of(tab, "hgroup p") == "{title} no. {number}"
+}
+
+test "an address with an unknown ware opens a celadon bowl, and the highest number is a bowl too" {
+  set_time_limit(120s)
+  (address, title) = each(
+    ("/?ware=teapot&number=7", "Celadon bowl no. 7"),
+    ("/?ware=ivory&number=99999", "Ivory basin no. 99999"),
+  )
+
+  tab = open_tab(address)
+  wait(1s)
+  expect text_of(tab, "hgroup p") == title and tab.is_enabled("Take the magnifier")
 }
 
 test "another bowl starts afresh, even in the middle of a replay" {

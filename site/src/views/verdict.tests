@@ -2,13 +2,14 @@ import test_tabs { BoundingBox, BrowserTab, TestColor, css, wait }
 import vectors { vec2 }
 import ../paint/probes { is_near }
 import ../playing {
-  blue, bowl_4242, first_bowl, gold, is_pin_at, next_older, red, spot_past, start_search, tap_along,
-  tap_at, tap_spot, text_of, wind_to,
+  blue, bowl_4242, first_bowl, gold, is_pin_at, next_older, on_1717, red, spot_past, start_search,
+  tap_along, tap_at, tap_spot, text_of, wide, wind_to,
 }
 import ../rules/bowl { cool }
 import ../rules/crackle { Crack, Crackle }
 import ../rules/point { Vector, direction }
 import ../rules/route { starting_spot }
+import ../rules/trail { Spot }
 import ../sight { Sight, canvas_size, color_at, glass }
 
 with test_tabs
@@ -198,6 +199,49 @@ test "by eye, a crack may be listed twice, and a wrong pick is shown the way bac
   expect text_of(tab, ".tags text") == "your pick|the first crack"
   expect not is_covered(tab, ".tag-first", crackle.cracks[0], Sight.of_whole_bowl(tab))
   expect not is_covered(tab, ".tag-pick", crackle.cracks[520], Sight.of_whole_bowl(tab))
+}
+
+test "after one tap along her own crack she can pick it, and is shown the whole way back" {
+  set_time_limit(120s)
+  tab = start_search(:guided, number: 4242, window: wide)
+  expect tab.is_disabled("My pin is on the first crack")
+  tap_at(tab, on_1717)
+  expect text_of(tab, ".note h2, .score dd") == "Still the same crack|0|0|0"
+  tab.click("My pin is on the first crack")
+  wind_to(tab, "24")
+  expect text_of(tab, ".note h2") == "Yours was crack no. 1,717"
+  expect text_of(tab, ".lineage .crack") == "1,717"
+  expect text_of(tab, ".way-back .crack") == "1,717|1,494|76|18|3|2|1"
+}
+
+test "she can leap onto the first crack, follow it to the rim, and win" {
+  set_time_limit(120s)
+  (tab, crackle) = (start_search(:guided, number: 4242, window: wide), bowl_4242())
+  tap_spot(tab, crackle, Spot { rank: 0, step: 100 })
+  tab.click("Start a new thread there")
+  expect text_of(tab, ".note h2") == "A new thread"
+  tap_spot(tab, crackle, Spot { rank: 0, step: 1 })
+  expect text_of(tab, ".note h2") == "This end meets the rim"
+  tab.click("My pin is on the first crack")
+  wind_to(tab, "24")
+  expect text_of(tab, ".note h2") == "You found the first crack"
+  expect text_of(tab, ".note p").ends_with("You leapt straight onto it.")
+}
+
+test "by eye, a short cut by a younger crack is named as one, and counts as a misreading" {
+  set_time_limit(120s)
+  (tab, crackle) = (start_search(:by_eye, number: 4242, window: wide), bowl_4242())
+  tap_spot(tab, crackle, spot_past(crackle, 16, 5))
+  tab.click("Start a new thread there")
+  tap_along(tab, crackle, [5, 16, 1])
+  tab.click("My pin is on the first crack")
+  wind_to(tab, "24")
+  expect text_of(tab, ".note p").ends_with(
+    "You cut across by a younger crack. By older ones alone, the shortest way back has 3 junctions."
+  )
+  expect text_of(tab, ".score dt, .score dd") == "Junctions|2|Misread|1|Search|By eye"
+  tab.click("Junction from 5 to 16, misread")
+  expect text_of(tab, ".reading") == "5 runs through, so it’s the older. 16 stops against it."
 }
 
 // Whether all of it is in a phone's window.
