@@ -36,9 +36,7 @@ pub type Hunt {
       and @hinted.is_empty()
   }
 
-pub fn Hunt.new(start: Spot, kind: Kind = :guided) -> Hunt {
-  Hunt { trail: Trail(start, kind: kind) }
-}
+pub fn Hunt.new(start: Spot, kind: Kind) -> Hunt { Hunt { trail: Trail(start, kind) } }
 
 pub fn Hunt.is_by_eye(self) -> Bool { @trail.kind == :by_eye }
 
@@ -111,13 +109,13 @@ fn is_at_rim(crackle: Crackle, spot: Spot) -> Bool {
 // Gives up the thread, and starts another on the unconnected crack that she has just chosen.
 pub fn Hunt.leap(edit self) {
   claim if (old @latest) is :chose_apart(spot) {
-    @trail == Trail(spot, kind: old @trail.kind) and @earlier == old @earlier + [old @trail]
+    @trail == Trail(spot, old @trail.kind) and @earlier == old @earlier + [old @trail]
   } else {
     identical(self, old self)
   }
 
   :chose_apart(spot) = @latest else return
-  fresh = Trail(spot, kind: @trail.kind)
+  fresh = Trail(spot, @trail.kind)
   @earlier.push(replace(edit @trail, fresh))
   @latest = :leapt
 }

@@ -7,7 +7,7 @@ import ./samples { square_dish }
 // The two ends of what's lit when she points at a place on the square dish.
 fn ends_lit(pointed: Vector, kind: Kind, pixels_per_millimeter: F64) -> (Vector, Vector) {
   dish = square_dish()
-  ring = spot_near(dish, 3, pointed, 1.0, kind: kind) else panic("nothing is ringed")
+  ring = spot_near(dish, 3, pointed, 1.0, kind) else panic("nothing is ringed")
   line = Light.around(dish, ring, pointed, kind).line(dish, pixels_per_millimeter)
   (line[0], line[line.size - 1])
 }
@@ -81,7 +81,7 @@ test "by eye, each arm of a real T is lit from the junction outward, whichever c
       for arm in [path[1], wall[start.step - 1], wall[start.step + 1]] {
         for share in [0.1, 0.9] {
           pointed = junction.mix(arm.place(), share)
-          ring = spot_near(crackle, held, pointed, 1.6, kind: :by_eye) else panic("no ring")
+          ring = spot_near(crackle, held, pointed, 1.6, :by_eye) else panic("no ring")
           line = Light.around(crackle, ring, pointed, :by_eye).line(crackle, 10.0)
           outward = if line[0] == junction { line } else { line.reversed() }
           expect outward[0] == junction and outward[1] == arm.place()

@@ -15,7 +15,7 @@ pub fn hunt_after(crackle: Crackle, start: Spot, moves: [Move]) -> Hunt {
   claim result.is_by_eye() == (moves.first() == :go_by_eye)
 
   kind: Kind = if moves.first() == :go_by_eye { :by_eye } else { :guided }
-  var hunt = Hunt(start, kind: kind)
+  var hunt = Hunt(start, kind)
   for move in moves {
     invariant hunt.trail.is_on(crackle) and hunt.trail.kind == kind
     invariant every trail in hunt.earlier { trail.is_on(crackle) }

@@ -52,7 +52,7 @@ pub fn way_back(crackle: Crackle, pick: Spot) -> Trail {
   }
 
   counts = junctions_to_first(crackle)
-  var way = Trail(pick)
+  var way = Trail(pick, :guided)
   while way.pin.rank != 0 {
     invariant way.legs.size - 1 + counts[way.pin.rank] == counts[pick.rank]
 

@@ -59,8 +59,11 @@ pub type Kind = guided | by_eye
 
 // Whether a tap on the crack `tapped` takes someone who's on `held` through a junction.
 pub fn Kind.crosses(self, crackle: Crackle, held: Int, tapped: Int) -> Bool {
-  crackle.cracks[held].ends_on(:crack(tapped))
-    or (self == :by_eye and crackle.cracks[tapped].ends_on(:crack(held)))
+  is_older = crackle.cracks[held].ends_on(:crack(tapped))
+  match self {
+    :guided => is_older
+    :by_eye => is_older or crackle.cracks[tapped].ends_on(:crack(held))
+  }
 }
 
 pub type Trail {
@@ -76,7 +79,7 @@ pub type Trail {
     every earlier in 0..later { @legs[later].rank < @legs[earlier].rank }
   }
 
-pub fn Trail.new(start: Spot, kind: Kind = :guided) -> Trail {
+pub fn Trail.new(start: Spot, kind: Kind) -> Trail {
   leg = Leg.between(start.rank, start.step, start.step)
   Trail { kind, legs: [leg], pin: start, entry: start.step }
 }
@@ -177,34 +180,38 @@ pub fn Trail.follow(edit self, crackle: Crackle, spot: Spot) -> Reading {
   }
 
   reading = read_junction(crackle, @pin.rank, spot)
-  match reading {
-    :same => {
-      last = @legs.size - 1
-      Leg { rank, from, to } = @legs[last]
-      @legs[last] = Leg { rank, from: min(from, spot.step), to: max(to, spot.step) }
-      @pin = spot
-    }
-    :older(junction) => {
-      tip = crackle.cracks[@pin.rank].tip_on(:crack(spot.rank))
-      @cross(tip, junction.step, spot)
-    }
-    :younger(junction) if @kind == :by_eye => {
-      tip = crackle.cracks[spot.rank].tip_on(:crack(@pin.rank))
-      @cross(junction.step, tip, spot)
-    }
-    :younger(_) | :apart => {}
+  if spot.rank == @pin.rank {
+    @go_along(spot)
+  } else if @kind.crosses(crackle, @pin.rank, spot.rank) {
+    @cross(crackle, spot)
   }
 
   reading
 }
 
-// Leaves her crack at its step `exit`, which is the step `entry` of the crack that `spot` is on.
-fn Trail.cross(edit self, exit: Int, entry: Int, spot: Spot) {
+fn Trail.go_along(edit self, spot: Spot) {
+  proved require spot.rank == @pin.rank
+
+  last = @legs.size - 1
+  Leg { rank, from, to } = @legs[last]
+  @legs[last] = Leg { rank, from: min(from, spot.step), to: max(to, spot.step) }
+  @pin = spot
+}
+
+// Leaves her crack where it meets the one that `spot` is on.
+fn Trail.cross(edit self, crackle: Crackle, spot: Spot) {
   proved require @kind == :by_eye or spot.rank < @pin.rank
 
+  exit = step_where_met(crackle, @pin.rank, spot.rank)
+  entry = step_where_met(crackle, spot.rank, @pin.rank)
   last = @legs.size - 1
   @legs[last] = Leg.between(@pin.rank, @entry, exit)
   @legs.push(Leg.between(spot.rank, entry, spot.step))
   @entry = entry
   @pin = spot
+}
+
+// The step of one crack at which it meets another, whichever of the two stops there.
+fn step_where_met(crackle: Crackle, rank: Int, other: Int) -> Int {
+  junction_of(crackle.cracks[other], rank)?.step else crackle.cracks[rank].tip_on(:crack(other))
 }

@@ -4,7 +4,7 @@ fn spot_at(rank: Int, step: Int) -> Spot { Spot { rank, step } }
 
 test "the thread runs through each junction to the older crack" {
   dish = square_dish()
-  var trail = Trail(spot_at(3, 2))
+  var trail = Trail(spot_at(3, 2), :guided)
   expect trail.follow(dish, spot_at(2, 8)) == :older(spot_at(2, 5))
   expect trail.follow(dish, spot_at(1, 3)) == :older(spot_at(1, 5))
   expect trail.follow(dish, spot_at(0, 4)) == :older(spot_at(0, 10))
@@ -13,7 +13,7 @@ test "the thread runs through each junction to the older crack" {
 }
 
 test "along one crack, the thread covers all that she has visited" {
-  var trail = Trail(spot_at(0, 10))
+  var trail = Trail(spot_at(0, 10), :guided)
   for step in [15, 3, 7] {
     expect trail.follow(square_dish(), spot_at(0, step)) == :same
   }
@@ -22,15 +22,15 @@ test "along one crack, the thread covers all that she has visited" {
 }
 
 test "a younger crack, or one that hers doesn't meet, leaves her where she was" {
-  var trail = Trail(spot_at(2, 2))
+  var trail = Trail(spot_at(2, 2), :guided)
   expect trail.follow(square_dish(), spot_at(3, 1)) == :younger(spot_at(2, 5))
   expect trail.follow(square_dish(), spot_at(0, 1)) == :apart
-  expect trail == Trail(spot_at(2, 2))
+  expect trail == Trail(spot_at(2, 2), :guided)
 }
 
 test "by eye, the thread runs through a junction either way, and may come back to a crack" {
   dish = square_dish()
-  var trail = Trail(spot_at(2, 2), kind: :by_eye)
+  var trail = Trail(spot_at(2, 2), :by_eye)
   for spot in [spot_at(3, 1), spot_at(2, 8), spot_at(0, 1), spot_at(1, 3)] {
     _ = trail.follow(dish, spot)
   }

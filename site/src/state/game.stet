@@ -87,7 +87,7 @@ pub fn spot_at(pixel: Vector, reach_in_pixels: F64) -> Spot? {
   if replay.is_on or not lens.covers(pixel) { return none }
   reach = reach_in_pixels / lens.sight.pixels_per_millimeter(lens.frame)
   place = lens.sight.to_bowl(lens.frame, pixel)
-  aim.spot_near(bowl.crackle, current.trail.pin.rank, place, reach, kind: current.trail.kind)
+  aim.spot_near(bowl.crackle, current.trail.pin.rank, place, reach, current.trail.kind)
 }
 
 // The light on the spot that a tap on this pixel would choose.
