@@ -2,7 +2,7 @@
 import browser
 import ../rules/bowl { Bowl }
 import ../rules/camera { Camera, Frame }
-import ../rules/hunt { Hunt }
+import ../rules/search { Search }
 import ../rules/light { Light }
 import ../rules/timeline
 import ../rules/trail { Junction, Trail }
@@ -19,7 +19,7 @@ pub data Scene {
   density: F64,
   sight: Camera,
   lens_presence: F64,
-  search: Hunt?,
+  search: Search?,
   way_back: Trail?,
   studied: Junction?,
   light: Light?,
@@ -64,7 +64,7 @@ fn Scene.paint_marks(self, pen: Pen, bowl: Bowl, shot: Shot) {
 
   crackle = bowl.crackle
   if @light is some(light) { thread.paint_light(pen, crackle, light, shot) }
-  thread.paint_hunt(pen, crackle, search, shot)
+  thread.paint_search(pen, crackle, search, shot)
   thread.paint_ripple(pen, shot.pixel_of(search.trail.pin.point(crackle)), @ripple)
   if @light is some(light) {
     thread.paint_ring(pen, shot.pixel_of(light.ring.point(crackle)), 7.0, "#2a2118")

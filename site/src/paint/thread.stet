@@ -1,8 +1,8 @@
-// The marks of a hunt: the gold thread, its pin, and notes on the latest junction. The pen measures
-// in CSS pixels, so they keep their size at any zoom.
+// The marks of a search: the gold thread, its pin, and notes on the latest junction. The pen
+// measures in CSS pixels, so they keep their size at any zoom.
 import browser
 import ../rules/crackle { Crackle }
-import ../rules/hunt { Hunt }
+import ../rules/search { Search }
 import ../rules/light { Light }
 import ../rules/point { Vector }
 import ../rules/trail { Leg, Spot }
@@ -27,11 +27,14 @@ pub fn paint_light(pen: Pen, crackle: Crackle, light: Light, shot: Shot) {
   pen.restore()
 }
 
-pub fn paint_hunt(pen: Pen, crackle: Crackle, hunt: Hunt, shot: Shot) {
-  pin = shot.pixel_of(hunt.trail.pin.point(crackle))
-  if hunt.hinted.has(hunt.trail.pin.rank) { paint_hint(pen, crackle, hunt.trail.pin.rank, shot) }
-  paint_legs(pen, crackle, hunt.trail.legs, "#5a3a08", gold, shot)
-  match hunt.latest {
+pub fn paint_search(pen: Pen, crackle: Crackle, search: Search, shot: Shot) {
+  pin = shot.pixel_of(search.trail.pin.point(crackle))
+  if search.hinted.has(search.trail.pin.rank) {
+    paint_hint(pen, crackle, search.trail.pin.rank, shot)
+  }
+
+  paint_legs(pen, crackle, search.trail.legs, "#5a3a08", gold, shot)
+  match search.latest {
     :chose_younger(spot, junction) => paint_misreading(pen, crackle, spot, junction, shot)
     :chose_apart(spot) => paint_ring(pen, shot.pixel_of(spot.point(crackle)), 9.0, cobalt)
     else => {}

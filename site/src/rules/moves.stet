@@ -1,7 +1,7 @@
 // All that she can do in a search. It's saved as a list of these, and worked out again from them.
 import json { Json }
 import ./crackle { Crackle }
-import ./hunt { Hunt }
+import ./search { Search }
 import ./trail { Kind, Spot }
 
 // A search by eye begins with `go_by_eye`. Any other is guided, as all were before there was a
@@ -9,31 +9,31 @@ import ./trail { Kind, Spot }
 pub type Move = choose(rank: Int, step: Int) | leap | take_hint | pick | step_back | go_by_eye
 pub Move is Json
 
-pub fn hunt_after(crackle: Crackle, start: Spot, moves: [Move]) -> Hunt {
+pub fn search_after(crackle: Crackle, start: Spot, moves: [Move]) -> Search {
   require start.is_on(crackle)
   claim result.trail.is_on(crackle)
   claim result.is_by_eye() == (moves.first() == :go_by_eye)
 
   kind: Kind = if moves.first() == :go_by_eye { :by_eye } else { :guided }
-  var hunt = Hunt(start, kind)
+  var search = Search(start, kind)
   for move in moves {
-    invariant hunt.trail.is_on(crackle) and hunt.trail.kind == kind
-    invariant every trail in hunt.earlier { trail.is_on(crackle) }
-    invariant if hunt.latest is :chose_apart(spot) { spot.is_on(crackle) }
+    invariant search.trail.is_on(crackle) and search.trail.kind == kind
+    invariant every trail in search.earlier { trail.is_on(crackle) }
+    invariant if search.latest is :chose_apart(spot) { spot.is_on(crackle) }
 
     match move {
       :choose(rank, step) => {
         // What's saved may have been edited, or be from a version of the page with other bowls.
         spot = Spot { rank, step }
-        if spot.is_on(crackle) { hunt.choose(crackle, spot) }
+        if spot.is_on(crackle) { search.choose(crackle, spot) }
       }
-      :leap => hunt.leap()
-      :take_hint => hunt.take_hint()
-      :step_back => hunt.step_back()
+      :leap => search.leap()
+      :take_hint => search.take_hint()
+      :step_back => search.step_back()
       :go_by_eye => {}
       :pick => break
     }
   }
 
-  hunt
+  search
 }

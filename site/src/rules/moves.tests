@@ -4,14 +4,14 @@ const start = Spot { rank: 3, step: 2 }
 
 test "a move to a spot that the bowl doesn't have is passed over" {
   (rank, step) = each((4, 0), (-1, 0), (2, 11), (2, -1))
-  hunt = hunt_after(square_dish(), start, [:choose(rank, step), :choose(2, 3)])
-  expect hunt.trail.pin == Spot { rank: 2, step: 3 } and hunt.junction_count() == 1
+  search = search_after(square_dish(), start, [:choose(rank, step), :choose(2, 3)])
+  expect search.trail.pin == Spot { rank: 2, step: 3 } and search.junction_count() == 1
 }
 
 test "nothing after her pick changes her search" (later: List<Move>) {
   made: List<Move> = [:choose(2, 3), :choose(0, 3)]
-  expect hunt_after(square_dish(), start, made + [:pick] + later)
-    == hunt_after(square_dish(), start, made)
+  expect search_after(square_dish(), start, made + [:pick] + later)
+    == search_after(square_dish(), start, made)
 }
 
 // A generated Move would nearly always miss the dish, and these seldom do.
@@ -34,12 +34,12 @@ test "stepping back is as if she had stopped just before her last junction or le
   var made: List<Move> = if is_by_eye { [:go_by_eye] } else { [] }
   var stops = List<Int>()
   for move in deeds.map(move_for) {
-    before = hunt_after(dish, start, made)
+    before = search_after(dish, start, made)
     made.push(move)
-    after = hunt_after(dish, start, made)
+    after = search_after(dish, start, made)
     if move == :step_back {
       stop = stops.pop() else made.size - 1
-      expect after.trail == hunt_after(dish, start, made[..stop]).trail
+      expect after.trail == search_after(dish, start, made[..stop]).trail
       expect after.misread == before.misread and after.hinted == before.hinted
     } else if after.trail.pin.rank != before.trail.pin.rank {
       stops.push(made.size - 1)

@@ -1,9 +1,9 @@
 // The viewer's search of the bowl that's on the table.
 import ../rules/aim
 import ../rules/bowl { Ware }
-import ../rules/hunt { Hunt }
+import ../rules/search { Search }
 import ../rules/light { Light }
-import ../rules/moves { hunt_after }
+import ../rules/moves { search_after }
 import ../rules/point { Vector }
 import ../rules/route
 import ../rules/timeline
@@ -18,8 +18,8 @@ import ./replay
 live start: Spot? = kiln.cooled.map(bowl => route.starting_spot(bowl.crackle))
 
 // It's none until she takes the magnifier. It follows from the diary, so none of it goes unsaved.
-pub live search: Hunt? = match (kiln.cooled, @start, diary.moves_made) {
-  (some(bowl), some(spot), some(made)) => hunt_after(bowl.crackle, spot, made)
+pub live search: Search? = match (kiln.cooled, @start, diary.moves_made) {
+  (some(bowl), some(spot), some(made)) => search_after(bowl.crackle, spot, made)
   else => none
 }
 

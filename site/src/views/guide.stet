@@ -1,6 +1,6 @@
 // What the viewer reads during her search.
 import icons { Icon }
-import ../rules/hunt { Event, Hunt }
+import ../rules/search { Event, Search }
 import ../state/game
 import ../state/hands
 import ../state/replay
@@ -32,7 +32,7 @@ table advice(latest: Event) -> Str {
   :stepped_back        => "Your thread and your pin are as they were. Take another look at the Ts."
 }
 
-pub view Guide(search: Hunt) {
+pub view Guide(search: Search) {
   <section class="guide">
     <div class="note" class.wrong={search.latest is :chose_younger(_, _)} role="status">
       <h2>{headline(search.latest)}</h2>
@@ -105,7 +105,7 @@ pub view Guide(search: Hunt) {
 // The arrow keys should go on panning after she has pressed a button.
 fn return_keys() { Window.focus("glass") }
 
-pub view Score(search: Hunt) {
+pub view Score(search: Search) {
   <dl class="score">
     <div><dt>"Junctions"</dt><dd>"{search.junction_count()}"</dd></div>
     if search.is_by_eye() {

@@ -26,13 +26,13 @@ pub view Plan() {
 
 view Thread() {
   bowl = kiln.cooled else return
-  hunt = game.search else return
+  search = game.search else return
 
-  for i, leg in hunt.trail.legs key i {
+  for i, leg in search.trail.legs key i {
     <polyline points={coordinates(leg.points(bowl.crackle))}/>
   }
 
-  pin = hunt.trail.pin.point(bowl.crackle).place()
+  pin = search.trail.pin.point(bowl.crackle).place()
 
   <circle class="plan-pin" cx={pin.x} cy={pin.y} r={bowl.ware.radius / 20.0}/>
 }

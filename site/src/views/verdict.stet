@@ -1,13 +1,13 @@
 // What the viewer reads while the replay tests her pick.
 import icons { Icon }
-import ../rules/hunt { Hunt }
+import ../rules/search { Search }
 import ../rules/timeline
 import ../rules/trail { Junction, Trail }
 import ../state/game
 import ../state/replay
 import ./guide { Score }
 
-pub view Verdict(search: Hunt) {
+pub view Verdict(search: Search) {
   live pick = search.trail.pin.rank
 
   <section class="verdict">

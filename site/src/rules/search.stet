@@ -17,7 +17,7 @@ pub type Event =
   | took_hint
   | stepped_back
 
-pub type Hunt {
+pub type Search {
   pub readonly trail: Trail,
   pub readonly latest: Event = :dropped,
   // These hold ranks, so that a crack counts once however often it's clicked or asked about.
@@ -36,13 +36,13 @@ pub type Hunt {
       and @hinted.is_empty()
   }
 
-pub fn Hunt.new(start: Spot, kind: Kind) -> Hunt { Hunt { trail: Trail(start, kind) } }
+pub fn Search.new(start: Spot, kind: Kind) -> Search { Search { trail: Trail(start, kind) } }
 
-pub fn Hunt.is_by_eye(self) -> Bool { @trail.kind == :by_eye }
+pub fn Search.is_by_eye(self) -> Bool { @trail.kind == :by_eye }
 
-pub fn Hunt.junction_count(self) -> Int { @trail.legs.size - 1 }
+pub fn Search.junction_count(self) -> Int { @trail.legs.size - 1 }
 
-pub fn Hunt.choose(edit self, crackle: Crackle, spot: Spot) {
+pub fn Search.choose(edit self, crackle: Crackle, spot: Spot) {
   require @trail.pin.is_on(crackle) and spot.is_on(crackle)
 
   // She's never marked wrong for a crack that isn't younger than her own.
@@ -107,7 +107,7 @@ fn is_at_rim(crackle: Crackle, spot: Spot) -> Bool {
 }
 
 // Gives up the thread, and starts another on the unconnected crack that she has just chosen.
-pub fn Hunt.leap(edit self) {
+pub fn Search.leap(edit self) {
   claim if (old @latest) is :chose_apart(spot) {
     @trail == Trail(spot, old @trail.kind) and @earlier == old @earlier + [old @trail]
   } else {
@@ -120,10 +120,10 @@ pub fn Hunt.leap(edit self) {
   @latest = :leapt
 }
 
-pub fn Hunt.can_step_back(self) -> Bool { not @earlier.is_empty() }
+pub fn Search.can_step_back(self) -> Bool { not @earlier.is_empty() }
 
 // Takes back her latest junction or leap.
-pub fn Hunt.step_back(edit self) {
+pub fn Search.step_back(edit self) {
   claim if old @can_step_back() {
     old @earlier == @earlier + [@trail]
   } else {
@@ -136,7 +136,7 @@ pub fn Hunt.step_back(edit self) {
   @latest = :stepped_back
 }
 
-pub fn Hunt.take_hint(edit self) {
+pub fn Search.take_hint(edit self) {
   claim @trail == old @trail and @earlier == old @earlier
 
   if @is_by_eye() { return }
