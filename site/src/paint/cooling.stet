@@ -7,7 +7,7 @@ import ../rules/point { Vector }
 import ../rules/timeline { Progress }
 import ../rules/trail { Junction, Trail }
 import ./drawing { Pen, fill_glow, stroke, trace_line }
-import ./thread { cobalt, gold, vermilion }
+import ./marks { cobalt, gold, vermilion }
 import ./shots { Shot }
 
 pub fn paint(
@@ -26,13 +26,13 @@ pub fn paint(
 
   // Gold is kept for the first crack now, so her thread turns blue.
   opened_legs = trail.legs.filter(leg => leg.rank < progress.opened)
-  thread.paint_legs(pen, bowl.crackle, opened_legs, "#ffffff", cobalt, shot)
+  marks.paint_legs(pen, bowl.crackle, opened_legs, "#ffffff", cobalt, shot)
   if progress.opened > 0 and way_back is some(way) { paint_way_back(pen, bowl.crackle, way, shot) }
   paint_rivals(pen, bowl.crackle, trail.pin.rank, progress, shot)
   if progress.opened == 0 { return }
   if studied is some(junction) { paint_tee(pen, bowl.crackle, junction, shot) }
   for junction in trail.misreadings() {
-    thread.paint_ring(pen, shot.pixel_of(junction.point(bowl.crackle)), 13.0, vermilion)
+    marks.paint_ring(pen, shot.pixel_of(junction.point(bowl.crackle)), 13.0, vermilion)
   }
 }
 
@@ -41,7 +41,7 @@ pub fn paint(
 fn paint_way_back(pen: Pen, crackle: Crackle, way: Trail, shot: Shot) {
   pen.save()
   pen.set_line_dash([6.0, 9.0])
-  thread.paint_legs(pen, crackle, way.legs, "#1c1814", "#ffffff", shot)
+  marks.paint_legs(pen, crackle, way.legs, "#1c1814", "#ffffff", shot)
   pen.restore()
 }
 

@@ -8,9 +8,10 @@ import ../rules/timeline
 import ../rules/trail { Junction, Trail }
 import ./cooling
 import ./drawing { Pen, trace_circle }
+import ./lighting
 import ./magnifier
+import ./marks
 import ./shots { Shot }
-import ./thread
 import ./tiles { Tiles }
 
 // All that a frame depends on, apart from the bowl. While it stays the same, nothing is redrawn.
@@ -63,12 +64,10 @@ fn Scene.paint_marks(self, pen: Pen, bowl: Bowl, shot: Shot) {
   }
 
   crackle = bowl.crackle
-  if @light is some(light) { thread.paint_light(pen, crackle, light, shot) }
-  thread.paint_search(pen, crackle, search, shot)
-  thread.paint_ripple(pen, shot.pixel_of(search.trail.pin.point(crackle)), @ripple)
-  if @light is some(light) {
-    thread.paint_ring(pen, shot.pixel_of(light.ring.point(crackle)), 7.0, "#2a2118")
-  }
+  if @light is some(light) { lighting.paint_light(pen, crackle, light, shot) }
+  marks.paint_search(pen, crackle, search, shot)
+  marks.paint_ripple(pen, shot.pixel_of(search.trail.pin.point(crackle)), @ripple)
+  if @light is some(light) { lighting.paint_ring(pen, crackle, light, shot) }
 }
 
 // The magnifier comes down from the viewer's eye, so at first its ring is outside the frame.

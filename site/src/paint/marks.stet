@@ -1,9 +1,8 @@
-// The marks of a search: the gold thread, its pin, and notes on the latest junction. The pen
-// measures in CSS pixels, so they keep their size at any zoom.
+// The marks of a search: her gold thread, its pin, a hint and the notes on her latest choice. The
+// replay borrows some of them. The pen measures in CSS pixels, so they keep their size at any zoom.
 import browser
 import ../rules/crackle { Crackle }
 import ../rules/search { Search }
-import ../rules/light { Light }
 import ../rules/point { Vector }
 import ../rules/trail { Leg, Spot }
 import ./drawing { Pen, stroke, trace_circle, trace_line }
@@ -12,20 +11,6 @@ import ./shots { Shot }
 pub const gold = "#ffc83d"
 pub const vermilion = "#d6402b"
 pub const cobalt = "#2159c9"
-const magenta = "#c915c9"
-
-// It goes under the other marks, and is wider, so that it shows beside them and hides none.
-pub fn paint_light(pen: Pen, crackle: Crackle, light: Light, shot: Shot) {
-  line = light.line(crackle, shot.camera.pixels_per_millimeter(shot.frame))
-  pen.save()
-
-  // A round end would spill across the crack that this one stops on.
-  pen.line_cap = :butt
-  trace_line(pen, line.map(place => shot.camera.to_screen(shot.frame, place)))
-  stroke(pen, magenta, 10.0)
-  stroke(pen, "#ffffff", 5.5)
-  pen.restore()
-}
 
 pub fn paint_search(pen: Pen, crackle: Crackle, search: Search, shot: Shot) {
   pin = shot.pixel_of(search.trail.pin.point(crackle))

@@ -7,9 +7,9 @@ import ../playing {
 }
 import ../rules/bowl { Ware, cool }
 import ../rules/moves { Move }
-import ../rules/point { direction }
+import ../rules/point { Vector, direction }
 import ../rules/route { starting_spot }
-import ../rules/trail { Kind }
+import ../rules/trail { Kind, Spot }
 import ../sight { Sight, color_at, glass, lens_center }
 
 with test_tabs
