@@ -93,9 +93,9 @@ h2 { font: 1.4rem / 1.25 var(--font-heading); }
 .chain ol { display: flex; flex-wrap: wrap; row-gap: 0.25rem; padding: 0.4rem 0 0; list-style: none; }
 .chain li { display: flex; align-items: center; margin: 0; color: var(--faded); font: 1.25rem / 1.5 var(--font-heading); }
 .chain li.opened { color: var(--cream); }
-.lineage li.opened { color: #8fb4ff; }
+.thread li.opened { color: #8fb4ff; }
 .swatch { display: inline-block; width: 1.25rem; height: 6px; margin-right: 0.4rem; vertical-align: middle; }
-.lineage .swatch { border: 1px solid #fff; border-radius: 3px; background: #2159c9; }
+.thread .swatch { border: 1px solid #fff; border-radius: 3px; background: #2159c9; }
 .way-back .swatch { height: 4px; background: linear-gradient(90deg, #fff 40%, #0000 0 60%, #fff 0); }
 .junction { gap: 0.2rem; min-height: 1.875rem; margin: 0 0.3rem; padding: 0 0.45rem; border-radius: 1rem; font: 0.8rem var(--font-sans); }
 .junction.misread { border: 2px solid #e5604b; color: #ffb3a4; }

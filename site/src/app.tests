@@ -5,7 +5,7 @@ import ./playing {
   start_search, tap_at, tap_spot, text_of,
 }
 import ./rules/route { starting_spot }
-import ./rules/trail { Spot }
+import ./rules/thread { Spot }
 import ./sight { Sight, canvas_size, color_at, glass, lens_center, lens_span }
 
 with test_tabs

@@ -5,7 +5,7 @@ import ./rules/bowl { Ware, cool }
 import ./rules/crackle { Crackle }
 import ./rules/point { Vector }
 import ./rules/route
-import ./rules/trail { Kind, Spot }
+import ./rules/thread { Kind, Spot }
 import ./sight { Sight, color_at, glass }
 
 pub const gold = TestColor { r: 255, g: 200, b: 61, a: 255 }

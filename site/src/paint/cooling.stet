@@ -5,7 +5,7 @@ import ../rules/bowl { Bowl }
 import ../rules/crackle { Crackle }
 import ../rules/point { Vector }
 import ../rules/timeline { Progress }
-import ../rules/trail { Junction, Trail }
+import ../rules/thread { Junction, Leg, Thread }
 import ./drawing { Pen, fill_glow, stroke, trace_line }
 import ./marks { cobalt, gold, vermilion }
 import ./shots { Shot }
@@ -13,8 +13,8 @@ import ./shots { Shot }
 pub fn paint(
   pen: Pen,
   bowl: Bowl,
-  trail: Trail,
-  way_back: Trail?,
+  thread: Thread,
+  way_back: List<Leg>?,
   studied: Junction?,
   seconds: F64,
   shot: Shot,
@@ -25,23 +25,23 @@ pub fn paint(
   paint_fresh_cracks(pen, bowl.crackle, progress, shot)
 
   // Gold is kept for the first crack now, so her thread turns blue.
-  opened_legs = trail.legs.filter(leg => leg.rank < progress.opened)
+  opened_legs = thread.legs.filter(leg => leg.rank < progress.opened)
   marks.paint_legs(pen, bowl.crackle, opened_legs, "#ffffff", cobalt, shot)
   if progress.opened > 0 and way_back is some(way) { paint_way_back(pen, bowl.crackle, way, shot) }
-  paint_rivals(pen, bowl.crackle, trail.pin.rank, progress, shot)
+  paint_rivals(pen, bowl.crackle, thread.pin.rank, progress, shot)
   if progress.opened == 0 { return }
   if studied is some(junction) { paint_tee(pen, bowl.crackle, junction, shot) }
-  for junction in trail.misreadings() {
+  for junction in thread.misreadings() {
     marks.paint_ring(pen, shot.pixel_of(junction.point(bowl.crackle)), 13.0, vermilion)
   }
 }
 
 // It's dashed, so it differs by more than color, and her thread shows through where the two
 // overlap.
-fn paint_way_back(pen: Pen, crackle: Crackle, way: Trail, shot: Shot) {
+fn paint_way_back(pen: Pen, crackle: Crackle, way: [Leg], shot: Shot) {
   pen.save()
   pen.set_line_dash([6.0, 9.0])
-  marks.paint_legs(pen, crackle, way.legs, "#1c1814", "#ffffff", shot)
+  marks.paint_legs(pen, crackle, way, "#1c1814", "#ffffff", shot)
   pen.restore()
 }
 

@@ -9,7 +9,7 @@ import ../rules/bowl { Ware, cool }
 import ../rules/moves { Move }
 import ../rules/point { Vector, direction }
 import ../rules/route { starting_spot }
-import ../rules/trail { Kind, Spot }
+import ../rules/thread { Kind, Spot }
 import ../sight { Sight, color_at, glass, lens_center }
 
 with test_tabs
@@ -218,7 +218,7 @@ test "a younger crack is lit without a misreading, but nothing is in a drag or a
   tab.click("Hint")
   tab.click("My pin is on the first crack")
   wind_to(tab, "24")
-  expect text_of(tab, ".lineage .aside")
+  expect text_of(tab, ".thread .aside")
     == "Your thread. Cracks are numbered in the order in which they opened."
 
   pixel_on_76 = Sight.of_whole_bowl(tab).pixel_at(tee_on_76.point(crackle).place())

@@ -4,7 +4,7 @@ import browser
 import ../rules/crackle { Crackle }
 import ../rules/search { Search }
 import ../rules/point { Vector }
-import ../rules/trail { Leg, Spot }
+import ../rules/thread { Leg, Spot }
 import ./drawing { Pen, stroke, trace_circle, trace_line }
 import ./shots { Shot }
 
@@ -13,12 +13,12 @@ pub const vermilion = "#d6402b"
 pub const cobalt = "#2159c9"
 
 pub fn paint_search(pen: Pen, crackle: Crackle, search: Search, shot: Shot) {
-  pin = shot.pixel_of(search.trail.pin.point(crackle))
-  if search.hinted.has(search.trail.pin.rank) {
-    paint_hint(pen, crackle, search.trail.pin.rank, shot)
+  pin = shot.pixel_of(search.thread.pin.point(crackle))
+  if search.hinted.has(search.thread.pin.rank) {
+    paint_hint(pen, crackle, search.thread.pin.rank, shot)
   }
 
-  paint_legs(pen, crackle, search.trail.legs, "#5a3a08", gold, shot)
+  paint_legs(pen, crackle, search.thread.legs, "#5a3a08", gold, shot)
   match search.latest {
     :chose_younger(spot, junction) => paint_misreading(pen, crackle, spot, junction, shot)
     :chose_apart(spot) => paint_ring(pen, shot.pixel_of(spot.point(crackle)), 9.0, cobalt)

@@ -5,7 +5,7 @@ import ../rules/camera { Camera, Frame }
 import ../rules/search { Search }
 import ../rules/light { Light }
 import ../rules/timeline
-import ../rules/trail { Junction, Trail }
+import ../rules/thread { Junction, Leg }
 import ./cooling
 import ./drawing { Pen, trace_circle }
 import ./lighting
@@ -21,7 +21,7 @@ pub data Scene {
   sight: Camera,
   lens_presence: F64,
   search: Search?,
-  way_back: Trail?,
+  way_back: List<Leg>?,
   studied: Junction?,
   light: Light?,
   ripple: F64,
@@ -59,14 +59,14 @@ pub fn Scene.paint(self, pen: Pen, bowl: Bowl, edit painted: Tiles) {
 fn Scene.paint_marks(self, pen: Pen, bowl: Bowl, shot: Shot) {
   search = @search else return
   if @replay_seconds is some(seconds) {
-    cooling.paint(pen, bowl, search.trail, @way_back, @studied, seconds, shot)
+    cooling.paint(pen, bowl, search.thread, @way_back, @studied, seconds, shot)
     return
   }
 
   crackle = bowl.crackle
   if @light is some(light) { lighting.paint_light(pen, crackle, light, shot) }
   marks.paint_search(pen, crackle, search, shot)
-  marks.paint_ripple(pen, shot.pixel_of(search.trail.pin.point(crackle)), @ripple)
+  marks.paint_ripple(pen, shot.pixel_of(search.thread.pin.point(crackle)), @ripple)
   if @light is some(light) { lighting.paint_ring(pen, crackle, light, shot) }
 }
 

@@ -24,7 +24,7 @@ fn is_mid_pixel(pixel: Vector) -> Bool {
 // Each is near a crack's far end, and clear of the replay's own marks.
 fn probes_on(crackle: Crackle, sight: Sight) -> List<Probe> {
   start = starting_spot(crackle)
-  way = way_back(crackle, start).legs.flat_map(leg => leg.points(crackle))
+  way = way_back(crackle, start).flat_map(leg => leg.points(crackle))
   var found = List<Probe>()
   for rank, crack in crackle.cracks {
     if rank > 60 and rank % 8 != 0 { continue }

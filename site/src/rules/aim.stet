@@ -2,7 +2,7 @@
 import ./crackle { Crackle }
 import ./fracture
 import ./point { Point, Vector }
-import ./trail { Kind, Spot }
+import ./thread { Kind, Spot }
 
 // A tap near a junction could mean either crack. So her own crack, and those that she may cross
 // to, count as nearer by this share of the reach.

@@ -1,7 +1,7 @@
 // The stretch of the ringed crack that's lit, so that she can see which one she's about to choose.
 import ./crackle { Anchor, Crackle }
 import ./point { Point, Vector }
-import ./trail { Kind, Spot }
+import ./thread { Kind, Spot }
 
 // How many pixels of its crack are lit to each side of the ring.
 const reach_in_pixels = 50.0

@@ -2,7 +2,7 @@
 import json { Json }
 import ./crackle { Crackle }
 import ./search { Search }
-import ./trail { Kind, Spot }
+import ./thread { Kind, Spot }
 
 // A search by eye begins with `go_by_eye`. Any other is guided, as all were before there was a
 // choice.
@@ -11,14 +11,14 @@ pub Move is Json
 
 pub fn search_after(crackle: Crackle, start: Spot, moves: [Move]) -> Search {
   require start.is_on(crackle)
-  claim result.trail.is_on(crackle)
+  claim result.thread.is_on(crackle)
   claim result.is_by_eye() == (moves.first() == :go_by_eye)
 
   kind: Kind = if moves.first() == :go_by_eye { :by_eye } else { :guided }
   var search = Search(start, kind)
   for move in moves {
-    invariant search.trail.is_on(crackle) and search.trail.kind == kind
-    invariant every trail in search.earlier { trail.is_on(crackle) }
+    invariant search.thread.is_on(crackle) and search.thread.kind == kind
+    invariant every thread in search.earlier { thread.is_on(crackle) }
     invariant if search.latest is :chose_apart(spot) { spot.is_on(crackle) }
 
     match move {

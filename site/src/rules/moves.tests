@@ -5,7 +5,7 @@ const start = Spot { rank: 3, step: 2 }
 test "a move to a spot that the bowl doesn't have is passed over" {
   (rank, step) = each((4, 0), (-1, 0), (2, 11), (2, -1))
   search = search_after(square_dish(), start, [:choose(rank, step), :choose(2, 3)])
-  expect search.trail.pin == Spot { rank: 2, step: 3 } and search.junction_count() == 1
+  expect search.thread.pin == Spot { rank: 2, step: 3 } and search.junction_count() == 1
 }
 
 test "nothing after her pick changes her search" (later: List<Move>) {
@@ -39,9 +39,9 @@ test "stepping back is as if she had stopped just before her last junction or le
     after = search_after(dish, start, made)
     if move == :step_back {
       stop = stops.pop() else made.size - 1
-      expect after.trail == search_after(dish, start, made[..stop]).trail
+      expect after.thread == search_after(dish, start, made[..stop]).thread
       expect after.misread == before.misread and after.hinted == before.hinted
-    } else if after.trail.pin.rank != before.trail.pin.rank {
+    } else if after.thread.pin.rank != before.thread.pin.rank {
       stops.push(made.size - 1)
     }
 

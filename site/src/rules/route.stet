@@ -1,6 +1,6 @@
 // The way back to the first crack, and where to start looking for it.
 import ./crackle { Crack, Crackle, Wall }
-import ./trail { Spot, Trail, ends_on, junction_of }
+import ./thread { Leg, Spot, Thread, ends_on, junction_of }
 
 // For each crack, the fewest junctions that lead from it to the first.
 pub fn junctions_to_first(crackle: Crackle) -> List<Int> {
@@ -32,12 +32,12 @@ spec fn is_one_further(crack: Crack, count: Int, counts: [Int]) -> Bool {
 }
 
 // The way from her pick to the first crack that has the fewest junctions.
-pub fn way_back(crackle: Crackle, pick: Spot) -> Trail {
+pub fn way_back(crackle: Crackle, pick: Spot) -> List<Leg> {
   require pick.is_on(crackle)
 
   // It's a real way: from her pick to the first crack, each crack ends on the next.
-  spec legs = result.legs
-  claim legs[0].rank == pick.rank and legs[legs.size - 1].rank == 0
+  spec legs = result
+  claim legs.size > 0 and legs[0].rank == pick.rank and legs[legs.size - 1].rank == 0
   claim every i in 1..legs.size { ends_on(crackle, legs[i - 1].rank, legs[i].rank) }
 
   // With `none_is_shorter`, this says that no way has fewer junctions.
@@ -51,17 +51,18 @@ pub fn way_back(crackle: Crackle, pick: Spot) -> Trail {
     }
   }
 
+  // It runs where the thread of a flawless search from there would.
   counts = junctions_to_first(crackle)
-  var way = Trail(pick, :guided)
-  while way.pin.rank != 0 {
-    invariant way.legs.size - 1 + counts[way.pin.rank] == counts[pick.rank]
+  var flawless = Thread(pick, :guided)
+  while flawless.pin.rank != 0 {
+    invariant flawless.legs.size - 1 + counts[flawless.pin.rank] == counts[pick.rank]
 
-    crack = crackle.cracks[way.pin.rank]
+    crack = crackle.cracks[flawless.pin.rank]
     junction = junction_of(crack, nearer_end(crack, counts)) else panic("it ends on that crack")
-    _ = way.follow(crackle, junction)
+    _ = flawless.follow(crackle, junction)
   }
 
-  way
+  flawless.legs
 }
 
 // Any list of cracks that leads to the first, each ending on the next, is at least as long.

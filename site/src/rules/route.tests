@@ -16,7 +16,7 @@ test "she starts on a crack of under a centimeter, several junctions from the fi
 }
 
 fn numbers_back(crackle: Crackle, number: Int) -> List<Int> {
-  way_back(crackle, Spot { rank: number - 1, step: 1 }).legs.map(leg => leg.rank + 1)
+  way_back(crackle, Spot { rank: number - 1, step: 1 }).map(leg => leg.rank + 1)
 }
 
 test "the way back is the shortest, and where both ends are as near it takes the older crack" {
@@ -44,11 +44,11 @@ test "of all the ways from a crack, the way back is the shortest, and then the o
   for rank in 0..crackle.cracks.size by 23 {
     way = way_back(crackle, Spot { rank, step: 1 })
     best = all_ways(crackle, rank).min_by(ranks => (ranks.size, ranks[..]))
-    expect best == way.legs.map(leg => leg.rank)
+    expect best == way.map(leg => leg.rank)
 
     // Its line is unbroken, from her pin on.
     var reached = crackle.cracks[rank].path[1]
-    for leg in way.legs {
+    for leg in way {
       points = leg.points(crackle)
       (one, other) = (points[0], points[points.size - 1])
       expect reached == one or reached == other

@@ -1,6 +1,6 @@
 // One search for the first crack: the thread so far, the score, and what happened last.
 import ./crackle { Crackle }
-import ./trail { Kind, Spot, Trail }
+import ./thread { Kind, Spot, Thread }
 
 // Within this many steps of a crack's tip, she has followed it to its end.
 const near_tip = 4
@@ -18,47 +18,47 @@ pub type Event =
   | stepped_back
 
 pub type Search {
-  pub readonly trail: Trail,
+  pub readonly thread: Thread,
   pub readonly latest: Event = :dropped,
   // These hold ranks, so that a crack counts once however often it's clicked or asked about.
   pub readonly misread: Set<Int> = Set(),
   pub readonly hinted: Set<Int> = Set(),
   // Her thread and pin as they were just before each junction or leap that she hasn't taken back.
-  pub readonly earlier: List<Trail> = [],
+  pub readonly earlier: List<Thread> = [],
 }
   // There's a step back for every junction, so she can always get back to her thread's start.
-  claim @trail.legs.size - 1 <= @earlier.size
-  claim every i, trail in @earlier { trail.legs.size - 1 <= i and trail.kind == @trail.kind }
+  claim @thread.legs.size - 1 <= @earlier.size
+  claim every i, thread in @earlier { thread.legs.size - 1 <= i and thread.kind == @thread.kind }
   // By eye, there's no news and no count that could tell her a crack's age, or where it ends.
-  claim if @trail.kind == :by_eye {
+  claim if @thread.kind == :by_eye {
     @latest is :dropped | :went_along | :crossed | :chose_apart(_) | :leapt | :stepped_back
       and @misread.is_empty()
       and @hinted.is_empty()
   }
 
-pub fn Search.new(start: Spot, kind: Kind) -> Search { Search { trail: Trail(start, kind) } }
+pub fn Search.new(start: Spot, kind: Kind) -> Search { Search { thread: Thread(start, kind) } }
 
-pub fn Search.is_by_eye(self) -> Bool { @trail.kind == :by_eye }
+pub fn Search.is_by_eye(self) -> Bool { @thread.kind == :by_eye }
 
-pub fn Search.junction_count(self) -> Int { @trail.legs.size - 1 }
+pub fn Search.junction_count(self) -> Int { @thread.legs.size - 1 }
 
 pub fn Search.choose(edit self, crackle: Crackle, spot: Spot) {
-  require @trail.pin.is_on(crackle) and spot.is_on(crackle)
+  require @thread.pin.is_on(crackle) and spot.is_on(crackle)
 
   // She's never marked wrong for a crack that isn't younger than her own.
-  claim if spot.rank <= old @trail.pin.rank { identical(@misread, old @misread) }
+  claim if spot.rank <= old @thread.pin.rank { identical(@misread, old @misread) }
 
   // A tap on her own crack, or on one that hers ends on, moves her pin there. By eye, so does a tap
   // on one that ends on hers. No other tap does.
-  spec held = old @trail.pin.rank
+  spec held = old @thread.pin.rank
   spec is_way_back = crackle.cracks[held].ends_on(:crack(spot.rank))
   spec is_younger = crackle.cracks[spot.rank].ends_on(:crack(held))
   spec is_crossing = is_way_back or (is_younger and old @is_by_eye())
-  claim @trail.kind == old @trail.kind
-  claim if (old @trail).is_on(crackle) { @trail.is_on(crackle) }
-  claim if spot.rank == held or is_crossing { @trail.pin == spot } else { @trail == old @trail }
+  claim @thread.kind == old @thread.kind
+  claim if (old @thread).is_on(crackle) { @thread.is_on(crackle) }
+  claim if spot.rank == held or is_crossing { @thread.pin == spot } else { @thread == old @thread }
   claim @junction_count() == old @junction_count() + if is_crossing { 1 } else { 0 }
-  claim @earlier == if is_crossing { old @earlier + [old @trail] } else { old @earlier }
+  claim @earlier == if is_crossing { old @earlier + [old @thread] } else { old @earlier }
 
   // By eye, the news is the same whichever of the two is older.
   claim if is_crossing {
@@ -76,16 +76,16 @@ pub fn Search.choose(edit self, crackle: Crackle, spot: Spot) {
   spec own = crackle.cracks[spot.rank]
   spec steps_left = own.path.size - 1 - spot.step
   claim if @latest == :reached_rim {
-    @trail.pin == spot
+    @thread.pin == spot
       and ((spot.step < steps_left and own.start.wall == :rim)
         or (steps_left < spot.step and own.end.wall == :rim))
   }
 
   // Choosing the same spot twice, as with Enter, shouldn't take away the news of the first time.
-  if spot == @trail.pin and @latest is :went_older(_) | :crossed { return }
-  before = copy @trail
-  reading = @trail.follow(crackle, spot)
-  if @trail.legs.size > before.legs.size { @earlier.push(before) }
+  if spot == @thread.pin and @latest is :went_older(_) | :crossed { return }
+  before = copy @thread
+  reading = @thread.follow(crackle, spot)
+  if @thread.legs.size > before.legs.size { @earlier.push(before) }
   @latest = match reading {
     :same if not @is_by_eye() and is_at_rim(crackle, spot) => :reached_rim
     :same => :went_along
@@ -109,14 +109,14 @@ fn is_at_rim(crackle: Crackle, spot: Spot) -> Bool {
 // Gives up the thread, and starts another on the unconnected crack that she has just chosen.
 pub fn Search.leap(edit self) {
   claim if (old @latest) is :chose_apart(spot) {
-    @trail == Trail(spot, old @trail.kind) and @earlier == old @earlier + [old @trail]
+    @thread == Thread(spot, old @thread.kind) and @earlier == old @earlier + [old @thread]
   } else {
     identical(self, old self)
   }
 
   :chose_apart(spot) = @latest else return
-  fresh = Trail(spot, @trail.kind)
-  @earlier.push(replace(edit @trail, fresh))
+  fresh = Thread(spot, @thread.kind)
+  @earlier.push(replace(edit @thread, fresh))
   @latest = :leapt
 }
 
@@ -125,21 +125,21 @@ pub fn Search.can_step_back(self) -> Bool { not @earlier.is_empty() }
 // Takes back her latest junction or leap.
 pub fn Search.step_back(edit self) {
   claim if old @can_step_back() {
-    old @earlier == @earlier + [@trail]
+    old @earlier == @earlier + [@thread]
   } else {
     identical(self, old self)
   }
 
   claim identical(@misread, old @misread) and identical(@hinted, old @hinted)
 
-  @trail = @earlier.pop() else return
+  @thread = @earlier.pop() else return
   @latest = :stepped_back
 }
 
 pub fn Search.take_hint(edit self) {
-  claim @trail == old @trail and @earlier == old @earlier
+  claim @thread == old @thread and @earlier == old @earlier
 
   if @is_by_eye() { return }
-  @hinted.add(@trail.pin.rank)
+  @hinted.add(@thread.pin.rank)
   @latest = :took_hint
 }

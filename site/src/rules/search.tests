@@ -40,7 +40,7 @@ test "a leap starts a new thread, but only on a crack that's apart" {
   expect search.junction_count() == 1
   search.choose(square_dish(), Spot { rank: 0, step: 3 })
   search.leap()
-  expect search.trail == Trail(Spot { rank: 0, step: 3 }, :guided) and search.misread.is_empty()
+  expect search.thread == Thread(Spot { rank: 0, step: 3 }, :guided) and search.misread.is_empty()
 }
 
 test "a step back gives her the pin and thread that she had after going along her crack" {
@@ -48,15 +48,15 @@ test "a step back gives her the pin and thread that she had after going along he
   for step in [9, 7] { search.choose(square_dish(), Spot { rank: 2, step }) }
   for step in [8, 2] { search.choose(square_dish(), Spot { rank: 1, step }) }
   search.step_back()
-  expect search.trail.pin == Spot { rank: 2, step: 7 } and not search.can_step_back()
-  expect search.trail.legs.map(leg => (leg.rank, leg.from, leg.to)) == [(2, 4, 9)]
+  expect search.thread.pin == Spot { rank: 2, step: 7 } and not search.can_step_back()
+  expect search.thread.legs.map(leg => (leg.rank, leg.from, leg.to)) == [(2, 4, 9)]
 }
 
 test "by eye, a younger crack is the same news as an older one, even if it's chosen twice" {
   var search = Search(Spot { rank: 2, step: 2 }, :by_eye)
   spot = Spot { rank: each(1, 3), step: 1 }
   for _ in 0..2 { search.choose(square_dish(), spot) }
-  expect search.latest == :crossed and search.trail.pin == spot and search.junction_count() == 1
+  expect search.latest == :crossed and search.thread.pin == spot and search.junction_count() == 1
 }
 
 test "by eye, she's told nothing of the rim and gets no hint, even on a new thread" {

@@ -3,7 +3,7 @@
 import storage
 import widgets/toasts
 import ../rules/moves { Move }
-import ../rules/trail { Kind }
+import ../rules/thread { Kind }
 import ./kiln
 
 // Back or Forward can bring this page out of the browser's cache, after another page of the tab has

@@ -7,7 +7,7 @@ import ../rules/moves { search_after }
 import ../rules/point { Vector }
 import ../rules/route
 import ../rules/timeline
-import ../rules/trail { Junction, Kind, Spot, Trail }
+import ../rules/thread { Junction, Kind, Leg, Spot }
 import ./diary
 import ./easing { ease }
 import ./kiln
@@ -34,15 +34,15 @@ live junctions_to_first = if kiln.cooled is some(bowl) {
 
 // It's from where her thread starts.
 pub live fewest_junctions = if @search is some(search) {
-  @junctions_to_first[search.trail.legs[0].rank]
+  @junctions_to_first[search.thread.legs[0].rank]
 } else {
   0
 }
 
 // It's none unless the replay has shown that her pick was wrong.
-pub live way_back: Trail? = match (kiln.cooled, @search) {
-  (some(bowl), some(search)) if replay.has_shown_first and search.trail.pin.rank != 0 => {
-    route.way_back(bowl.crackle, search.trail.pin)
+pub live way_back: List<Leg>? = match (kiln.cooled, @search) {
+  (some(bowl), some(search)) if replay.has_shown_first and search.thread.pin.rank != 0 => {
+    route.way_back(bowl.crackle, search.thread.pin)
   }
   else => none
 }
@@ -74,7 +74,7 @@ task take_up_search {
 
     // How close the lens drops depends on the canvas, which may have only just appeared.
     await until lens.is_measured
-    lens.drop_onto(current.trail.pin.point(bowl.crackle).place())
+    lens.drop_onto(current.thread.pin.point(bowl.crackle).place())
   }
 }
 
@@ -87,7 +87,7 @@ pub fn spot_at(pixel: Vector, reach_in_pixels: F64) -> Spot? {
   if replay.is_on or not lens.covers(pixel) { return none }
   reach = reach_in_pixels / lens.sight.pixels_per_millimeter(lens.frame)
   place = lens.sight.to_bowl(lens.frame, pixel)
-  aim.spot_near(bowl.crackle, current.trail.pin.rank, place, reach, current.trail.kind)
+  aim.spot_near(bowl.crackle, current.thread.pin.rank, place, reach, current.thread.kind)
 }
 
 // The light on the spot that a tap on this pixel would choose.
@@ -95,7 +95,7 @@ pub fn light_at(pixel: Vector, reach_in_pixels: F64) -> Light? {
   ring = try spot_at(pixel, reach_in_pixels)
   bowl = try kiln.cooled
   current = try @search
-  Light.around(bowl.crackle, ring, lens.sight.to_bowl(lens.frame, pixel), current.trail.kind)
+  Light.around(bowl.crackle, ring, lens.sight.to_bowl(lens.frame, pixel), current.thread.kind)
 }
 
 pub fn choose(spot: Spot) {
@@ -103,7 +103,7 @@ pub fn choose(spot: Spot) {
   junctions_before = (@search else return).junction_count()
   diary.record(:choose(spot.rank, spot.step))
   current = @search else return
-  if current.trail.pin == spot { lens.keep_in_view(spot.point(bowl.crackle).place()) }
+  if current.thread.pin == spot { lens.keep_in_view(spot.point(bowl.crackle).place()) }
   if current.junction_count() > junctions_before {
     spread_ripple()
     pings.junction(current.junction_count())
@@ -123,20 +123,20 @@ pub fn step_back() {
   bowl = kiln.cooled else return
   diary.record(:step_back)
   current = @search else return
-  lens.center_on(current.trail.pin.point(bowl.crackle).place())
+  lens.center_on(current.thread.pin.point(bowl.crackle).place())
 }
 
 pub fn take_hint() {
   bowl = kiln.cooled else return
   current = @search else return
   diary.record(:take_hint)
-  lens.take_in(bowl.crackle.cracks[current.trail.pin.rank].path.map(point => point.place()))
+  lens.take_in(bowl.crackle.cracks[current.thread.pin.rank].path.map(point => point.place()))
 }
 
 pub fn return_to_pin() {
   bowl = kiln.cooled else return
   current = @search else return
-  lens.take_in([current.trail.pin.point(bowl.crackle).place()])
+  lens.take_in([current.thread.pin.point(bowl.crackle).place()])
 }
 
 // Her pick is the crack that her pin is on.

@@ -82,9 +82,9 @@ test "whatever she has done, and however she leaves, she comes back to it" {
 
   tab.click("My pin is on the first crack")
   wind_to(tab, "24")
-  verdict = text_of(tab, ".note, .score dd, .lineage li, .gauges")
+  verdict = text_of(tab, ".note, .score dd, .thread li, .gauges")
   leave_and_return(tab, absence)
-  expect text_of(tab, ".note, .score dd, .lineage li, .gauges") == verdict
+  expect text_of(tab, ".note, .score dd, .thread li, .gauges") == verdict
 }
 
 test "after a reload, the lens is on her pin and the keys are on the bowl" {

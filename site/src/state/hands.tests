@@ -8,7 +8,7 @@ import ../playing {
 }
 import ../rules/point { direction }
 import ../rules/route { starting_spot }
-import ../rules/trail { Spot }
+import ../rules/thread { Spot }
 import ../sight { Sight, glass, lens_center }
 
 with test_tabs

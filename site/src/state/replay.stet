@@ -1,6 +1,6 @@
 // The replay of the cooling, which tests the viewer's pick.
 import ../rules/timeline { seconds_long }
-import ../rules/trail { Junction }
+import ../rules/thread { Junction }
 import ./diary
 import ./kiln
 import ./pings

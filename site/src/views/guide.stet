@@ -110,7 +110,7 @@ pub view Score(search: Search) {
     <div><dt>"Junctions"</dt><dd>"{search.junction_count()}"</dd></div>
     if search.is_by_eye() {
       if replay.has_shown_first {
-        <div><dt>"Misread"</dt><dd>"{search.trail.misreadings().size}"</dd></div>
+        <div><dt>"Misread"</dt><dd>"{search.thread.misreadings().size}"</dd></div>
       }
       <div><dt>"Search"</dt><dd>"By eye"</dd></div>
     } else {

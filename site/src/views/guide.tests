@@ -4,7 +4,7 @@ import ../playing {
   thread_and_pin,
 }
 import ../rules/route { starting_spot }
-import ../rules/trail { Spot }
+import ../rules/thread { Spot }
 import ../sight { glass, lens_center }
 
 with test_tabs

@@ -3,7 +3,7 @@ import vectors { vec2 }
 import ../rules/crackle { Crackle }
 import ../rules/point { Point, Vector }
 import ../rules/tags { Label, Subject, Tag, tag_height }
-import ../rules/trail { Junction, Trail }
+import ../rules/thread { Junction, Thread }
 import ../state/game
 import ../state/kiln
 import ../state/lens
@@ -14,7 +14,7 @@ const upward = vec2(0.0, -1.0)
 live is_first_open = replay.opened > 0
 
 live shown_tags = match (kiln.cooled, game.search) {
-  (some(bowl), some(search)) => tags_for(bowl.crackle, search.trail)
+  (some(bowl), some(search)) => tags_for(bowl.crackle, search.thread)
   else => List<Tag>()
 }
 
@@ -38,7 +38,7 @@ pub view Labels() {
   </svg>
 }
 
-fn tags_for(crackle: Crackle, thread: Trail) -> List<Tag> {
+fn tags_for(crackle: Crackle, thread: Thread) -> List<Tag> {
   var subjects = if replay.studied is some(junction) {
     arms_of(crackle, junction)
   } else {
@@ -54,7 +54,7 @@ fn tags_for(crackle: Crackle, thread: Trail) -> List<Tag> {
     subjects.push(subject(crackle, :first, 0, crackle.cracks[0].path.size / 4, upward))
   }
 
-  legs = thread.legs + (game.way_back?.legs else [])
+  legs = thread.legs + (game.way_back else [])
   tags.lay_out(subjects, legs.map(leg => pixels_of(leg.points(crackle))), lens.frame)
 }
 

@@ -14,7 +14,7 @@ pub view Plan() {
     aria-label="Where the magnifier is on the bowl"
   >
     <circle class="plan-bowl" r={@radius}/>
-    <Thread/>
+    <ThreadAndPin/>
     <circle
       class="plan-lens"
       cx={lens.sight.center.x}
@@ -24,15 +24,15 @@ pub view Plan() {
   </svg>
 }
 
-view Thread() {
+view ThreadAndPin() {
   bowl = kiln.cooled else return
   search = game.search else return
 
-  for i, leg in search.trail.legs key i {
+  for i, leg in search.thread.legs key i {
     <polyline points={coordinates(leg.points(bowl.crackle))}/>
   }
 
-  pin = search.trail.pin.point(bowl.crackle).place()
+  pin = search.thread.pin.point(bowl.crackle).place()
 
   <circle class="plan-pin" cx={pin.x} cy={pin.y} r={bowl.ware.radius / 20.0}/>
 }

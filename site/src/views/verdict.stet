@@ -2,13 +2,13 @@
 import icons { Icon }
 import ../rules/search { Search }
 import ../rules/timeline
-import ../rules/trail { Junction, Trail }
+import ../rules/thread { Junction, Leg, junctions_along }
 import ../state/game
 import ../state/replay
 import ./guide { Score }
 
 pub view Verdict(search: Search) {
-  live pick = search.trail.pin.rank
+  live pick = search.thread.pin.rank
 
   <section class="verdict">
     <div class="note" class.wrong={replay.has_shown_first and @pick != 0} role="status">
@@ -18,7 +18,7 @@ pub view Verdict(search: Search) {
       } else if game.way_back is some(way) {
         <h2>"Yours was crack no. {number_of(@pick)}"</h2>
         <p>
-          "The first, in gold, was {way.junctions().size.with_noun("junction", "junctions")} further back. "
+          "The first, in gold, was {junctions_along(way).size.with_noun("junction", "junctions")} further back. "
           "It’s the only one that meets the rim at both ends."
         </p>
       } else {
@@ -32,12 +32,12 @@ pub view Verdict(search: Search) {
     if replay.has_shown_first {
       <Score search={search}/>
       <Chain
-        class="lineage"
-        trail={search.trail}
+        class="thread"
+        legs={search.thread.legs}
         title="Your thread. Cracks are numbered in the order in which they opened."
       />
       if game.way_back is some(way) {
-        <Chain class="way-back" trail={way} title="The shortest way back from your pick"/>
+        <Chain class="way-back" legs={way} title="The shortest way back from your pick"/>
       }
       <p class="aside reading" role="status">
         if replay.studied is some(junction) {
@@ -92,13 +92,13 @@ view Controls() {
 }
 
 // The cracks of a thread or a way back. Each lights up when the replay reaches it.
-view Chain(trail: Trail, title: Str, ...div) {
-  live junctions = trail.junctions()
+view Chain(legs: [Leg], title: Str, ...div) {
+  live junctions = junctions_along(legs)
 
   <div class="chain" ...>
     <p class="aside"><span class="swatch"></span>{title}</p>
     <ol aria-label={title}>
-      for i, leg in trail.legs key i {
+      for i, leg in legs key i {
         <li class.opened={leg.rank < replay.opened}>
           if @junctions.get(i - 1) is some(junction) { <Link junction={junction}/> }
           <span class="crack">{number_of(leg.rank)}</span>

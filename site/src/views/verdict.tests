@@ -9,7 +9,7 @@ import ../rules/bowl { cool }
 import ../rules/crackle { Crack, Crackle }
 import ../rules/point { Vector, direction }
 import ../rules/route { starting_spot }
-import ../rules/trail { Spot }
+import ../rules/thread { Spot }
 import ../sight { Sight, canvas_size, color_at, glass }
 
 with test_tabs
@@ -85,14 +85,14 @@ test "the right pick is confirmed, but not before the replay has shown it" {
   (tab, crackle) = (start_search(:guided), first_bowl())
   ranks = pick_crack(tab, crackle, 0)
   wait(4s)
-  expect text_of(tab, ".note h2, .lineage li") == "Back into the fire"
+  expect text_of(tab, ".note h2, .thread li") == "Back into the fire"
   expect text_of(tab, ".tags text") == "your pick"
   wait(2s)
   expect text_of(tab, ".tags text") == "the first crack"
   expect text_of(tab, ".note h2, .score dd") == "You found the first crack|5|0|0"
   expect text_of(tab, ".note p").ends_with("No way back has fewer junctions than yours.")
-  expect text_of(tab, ".lineage li") == ranks.map(rank => (rank + 1).with_commas()).join("|")
-  expect text_of(tab, ".lineage .opened") == "1"
+  expect text_of(tab, ".thread li") == ranks.map(rank => (rank + 1).with_commas()).join("|")
+  expect text_of(tab, ".thread .opened") == "1"
   expect color_on(tab, crackle, 0) == gold and not shows_fine_cracks(tab)
 
   wind_to(tab, "23.5")
@@ -133,7 +133,7 @@ test "by eye, she wins in spite of a misreading, which is marked once the first 
   expect text_of(tab, ".note h2") == "You found the first crack"
   expect text_of(tab, ".note p").ends_with("The shortest way back has 6 junctions.")
   expect text_of(tab, ".score dt, .score dd") == "Junctions|8|Misread|1|Search|By eye"
-  expect text_of(tab, ".lineage .crack") == "1,717|1,494|76|142|29|5|3|2|1"
+  expect text_of(tab, ".thread .crack") == "1,717|1,494|76|142|29|5|3|2|1"
   expect text_of(tab, ".misread, .misread + .crack") == "misread|142"
   expect tab.count(css(".way-back")) == 0
   expect is_ringed(tab, crackle, 76, 142) and not is_ringed(tab, crackle, 142, 29)
@@ -192,8 +192,8 @@ test "by eye, a crack may be listed twice, and a wrong pick is shown the way bac
   expect is_ringed(tab, crackle, 1717, 2793)
   expect text_of(tab, ".note h2, .score dd") == "Yours was crack no. 521|3|1|By eye"
   expect text_of(tab, ".note p").starts_with("The first, in gold, was 6 junctions further back.")
-  expect text_of(tab, ".lineage .crack, .misread") == "1,717|misread|2,793|1,717|521"
-  expect text_of(tab, ".lineage .aside")
+  expect text_of(tab, ".thread .crack, .misread") == "1,717|misread|2,793|1,717|521"
+  expect text_of(tab, ".thread .aside")
     == "Your thread. Cracks are numbered in the order in which they opened."
   expect text_of(tab, ".way-back .crack") == "521|142|29|5|3|2|1"
   expect text_of(tab, ".tags text") == "your pick|the first crack"
@@ -210,7 +210,7 @@ test "after one tap along her own crack she can pick it, and is shown the whole 
   tab.click("My pin is on the first crack")
   wind_to(tab, "24")
   expect text_of(tab, ".note h2") == "Yours was crack no. 1,717"
-  expect text_of(tab, ".lineage .crack") == "1,717"
+  expect text_of(tab, ".thread .crack") == "1,717"
   expect text_of(tab, ".way-back .crack") == "1,717|1,494|76|18|3|2|1"
 }
 

@@ -1,4 +1,4 @@
-// The thread that the viewer draws behind her, from crack to crack.
+// The thread that the viewer draws behind her, and the spots, legs and junctions that it's made of.
 import ./crackle { Crack, Crackle }
 import ./point { Point }
 
@@ -11,7 +11,7 @@ pub fn Spot.is_on(self, crackle: Crackle) -> Bool {
 
 pub fn Spot.point(self, crackle: Crackle) -> Point { crackle.cracks[@rank].path[@step] }
 
-// The part of one crack that the thread covers, from one of its steps to a later one.
+// The part of one crack that her thread or a way back covers, from one of its steps to a later one.
 pub data Leg { rank: Int, from: Int, to: Int }
 
 pub fn Leg.between(rank: Int, one: Int, other: Int) -> Leg {
@@ -20,7 +20,8 @@ pub fn Leg.between(rank: Int, one: Int, other: Int) -> Leg {
 
 pub fn Leg.points(self, crackle: Crackle) -> [Point] { crackle.cracks[@rank].path[@from..=@to] }
 
-// Where a thread leaves the crack of rank `from` for that of rank `to`. Two cracks meet only once.
+// Where her thread or a way back leaves the crack of rank `from` for that of rank `to`. Two cracks
+// meet only once.
 pub data Junction { from: Int, to: Int }
 
 pub fn Junction.is_misread(self) -> Bool { @to > @from }
@@ -51,6 +52,16 @@ fn Spot.around(self, crackle: Crackle, reach: Int) -> Leg {
   Leg { rank: @rank, from: max(0, @step - reach), to: min(last, @step + reach) }
 }
 
+pub fn junctions_along(legs: [Leg]) -> List<Junction> {
+  require legs.size > 0
+  claim result.size == legs.size - 1
+  claim every i, junction in result {
+    junction.from == legs[i].rank and junction.to == legs[i + 1].rank
+  }
+
+  List.filled_by(legs.size - 1, i => Junction { from: legs[i].rank, to: legs[i + 1].rank })
+}
+
 // What a junction says about another crack, compared with the one that she's on.
 pub type Reading = same | older(junction: Spot) | younger(junction: Spot) | apart
 
@@ -66,7 +77,7 @@ pub fn Kind.crosses(self, crackle: Crackle, held: Int, tapped: Int) -> Bool {
   }
 }
 
-pub type Trail {
+pub type Thread {
   pub readonly kind: Kind,
   pub readonly legs: List<Leg>,
   pub readonly pin: Spot,
@@ -79,13 +90,13 @@ pub type Trail {
     every earlier in 0..later { @legs[later].rank < @legs[earlier].rank }
   }
 
-pub fn Trail.new(start: Spot, kind: Kind) -> Trail {
+pub fn Thread.new(start: Spot, kind: Kind) -> Thread {
   leg = Leg.between(start.rank, start.step, start.step)
-  Trail { kind, legs: [leg], pin: start, entry: start.step }
+  Thread { kind, legs: [leg], pin: start, entry: start.step }
 }
 
 // Her pin is on the bowl, and each crack of the thread meets the next at a junction.
-pub spec fn Trail.is_on(self, crackle: Crackle) -> Bool {
+pub spec fn Thread.is_on(self, crackle: Crackle) -> Bool {
   @pin.is_on(crackle) and every i in 1..@legs.size {
     ends_on(crackle, @legs[i - 1].rank, @legs[i].rank)
       or ends_on(crackle, @legs[i].rank, @legs[i - 1].rank)
@@ -96,30 +107,21 @@ pub spec fn ends_on(crackle: Crackle, stem: Int, wall: Int) -> Bool {
   crackle.cracks.get(stem) is some(crack) and crack.ends_on(:crack(wall))
 }
 
-pub fn Trail.junctions(self) -> List<Junction> {
-  claim result.size == @legs.size - 1
-  claim every i, junction in result {
-    junction.from == @legs[i].rank and junction.to == @legs[i + 1].rank
-  }
-
-  List.filled_by(@legs.size - 1, i => Junction { from: @legs[i].rank, to: @legs[i + 1].rank })
-}
-
-pub fn Trail.misreadings(self) -> List<Junction> {
-  @junctions().filter(junction => junction.is_misread())
+pub fn Thread.misreadings(self) -> List<Junction> {
+  junctions_along(@legs).filter(junction => junction.is_misread())
 }
 
 // A junction is marked exactly when the glaze shows that she went the wrong way: the crack that she
 // went on to is the one that stops there.
-pub proof fn marks_are_fair(crackle: Crackle, trail: Trail) {
-  require trail.is_on(crackle)
-  claim every junction in trail.junctions() {
+pub proof fn marks_are_fair(crackle: Crackle, thread: Thread) {
+  require thread.is_on(crackle)
+  claim every junction in junctions_along(thread.legs) {
     junction.is_misread() == ends_on(crackle, junction.to, junction.from)
       and ends_on(crackle, junction.younger(), junction.older())
   }
 
-  claim trail.misreadings()
-    == trail.junctions().filter(junction => ends_on(crackle, junction.to, junction.from))
+  claim thread.misreadings()
+    == junctions_along(thread.legs).filter(junction => ends_on(crackle, junction.to, junction.from))
 }
 
 pub fn read_junction(crackle: Crackle, held: Int, spot: Spot) -> Reading {
@@ -164,7 +166,7 @@ pub fn junction_of(stem: Crack, rank: Int) -> Spot? {
 }
 
 // Moves the pin to a spot, if that's on her own crack or on one that she may cross to.
-pub fn Trail.follow(edit self, crackle: Crackle, spot: Spot) -> Reading {
+pub fn Thread.follow(edit self, crackle: Crackle, spot: Spot) -> Reading {
   require @pin.is_on(crackle) and spot.is_on(crackle)
   claim result == read_junction(crackle, old @pin.rank, spot)
   claim @kind == old @kind
@@ -189,7 +191,7 @@ pub fn Trail.follow(edit self, crackle: Crackle, spot: Spot) -> Reading {
   reading
 }
 
-fn Trail.go_along(edit self, spot: Spot) {
+fn Thread.go_along(edit self, spot: Spot) {
   proved require spot.rank == @pin.rank
 
   last = @legs.size - 1
@@ -199,7 +201,7 @@ fn Trail.go_along(edit self, spot: Spot) {
 }
 
 // Leaves her crack where it meets the one that `spot` is on.
-fn Trail.cross(edit self, crackle: Crackle, spot: Spot) {
+fn Thread.cross(edit self, crackle: Crackle, spot: Spot) {
   proved require @kind == :by_eye or spot.rank < @pin.rank
 
   exit = step_where_met(crackle, @pin.rank, spot.rank)
