@@ -129,8 +129,8 @@ test "by eye, the light stops at a T on all three of its arms" {
   expect is_lit(tab, crackle, tip_of_142, 70.0, 0.0) and is_unlit(tab, crackle, tee_on_76)
 
   // From here the ring is on the junction itself.
-  junction = pixel_of(tab, crackle, tee_on_76)
-  point_at(tab, junction.mix(pixel_of(tab, crackle, Spot { rank: 75, step: 16 }), 0.3))
+  center = pixel_of(tab, crackle, tee_on_76)
+  point_at(tab, center.mix(pixel_of(tab, crackle, Spot { rank: 75, step: 16 }), 0.3))
   wait(time_to_paint)
   expect is_lit(tab, crackle, tee_on_76, 50.0, 0.0)
 }

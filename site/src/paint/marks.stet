@@ -20,7 +20,7 @@ pub fn paint_search(pen: Pen, crackle: Crackle, search: Search, shot: Shot) {
 
   paint_legs(pen, crackle, search.thread.legs, "#5a3a08", gold, shot)
   match search.latest {
-    :chose_younger(spot, junction) => paint_misreading(pen, crackle, spot, junction, shot)
+    :chose_younger(spot, meeting) => paint_misreading(pen, crackle, spot, meeting, shot)
     :chose_apart(spot) => paint_ring(pen, shot.pixel_of(spot.point(crackle)), 9.0, cobalt)
     else => {}
   }
@@ -45,11 +45,11 @@ fn paint_hint(pen: Pen, crackle: Crackle, rank: Int, shot: Shot) {
 }
 
 // Shows the younger crack from where she chose it to where it stops.
-fn paint_misreading(pen: Pen, crackle: Crackle, spot: Spot, junction: Spot, shot: Shot) {
-  tip = crackle.cracks[spot.rank].tip_on(:crack(junction.rank))
+fn paint_misreading(pen: Pen, crackle: Crackle, spot: Spot, meeting: Spot, shot: Shot) {
+  tip = crackle.cracks[spot.rank].tip_on(:crack(meeting.rank))
   trace_line(pen, shot.pixels_of(Leg.between(spot.rank, spot.step, tip).points(crackle)))
   stroke(pen, vermilion, 3.5)
-  paint_ring(pen, shot.pixel_of(junction.point(crackle)), 13.0, vermilion)
+  paint_ring(pen, shot.pixel_of(meeting.point(crackle)), 13.0, vermilion)
 }
 
 pub fn paint_ring(pen: Pen, at: Vector, radius: F64, color: Str) {

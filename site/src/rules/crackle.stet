@@ -29,7 +29,8 @@ pub fn Crack.spans_bowl(self) -> Bool { @start.wall == :rim and @end.wall == :ri
 pub type Crackle {
   pub readonly rim: List<Point>,
   pub readonly cracks: List<Crack>,
-  junctions: Set<Anchor>,
+  // Where each crack starts and ends.
+  anchors: Set<Anchor>,
 }
   // Each tip of a crack is exactly on the rim, or on the side of an older crack.
   claim every rank, crack in @cracks {
@@ -61,7 +62,7 @@ pub type Crackle {
         and is_clear_of(@cracks[earlier], @cracks[later].end)
     }
   }
-  claim every crack in @cracks { @junctions.has(crack.start) and @junctions.has(crack.end) }
+  claim every crack in @cracks { @anchors.has(crack.start) and @anchors.has(crack.end) }
 
 pub spec fn is_older(wall: Wall, rank: Int) -> Bool {
   if wall is :crack(other) { 0 <= other < rank } else { true }
@@ -117,9 +118,7 @@ fn makes_tees(crack: Crack, start_wall: [Point], end_wall: [Point]) -> Bool {
   }
 }
 
-pub fn Crackle.new(take rim: List<Point>) -> Crackle {
-  Crackle { rim, cracks: [], junctions: Set() }
-}
+pub fn Crackle.new(take rim: List<Point>) -> Crackle { Crackle { rim, cracks: [], anchors: Set() } }
 
 // The anchor names this very point.
 pub spec fn Crackle.has_point(self, anchor: Anchor, point: Point) -> Bool {
@@ -127,14 +126,14 @@ pub spec fn Crackle.has_point(self, anchor: Anchor, point: Point) -> Bool {
 }
 
 // Whether a crack ends here.
-pub fn Crackle.has_junction(self, anchor: Anchor) -> Bool { @junctions.has(anchor) }
+pub fn Crackle.has_junction(self, anchor: Anchor) -> Bool { @anchors.has(anchor) }
 
 // Whether a new crack could end here. Two Ts that were side by side would read as a crossing.
 pub fn Crackle.has_room_at(self, anchor: Anchor) -> Bool {
   point_at(@rim, @cracks, anchor) is not none
-    and not @junctions.has(anchor)
-    and not @junctions.has(Anchor { ..anchor, step: anchor.step - 1 })
-    and not @junctions.has(Anchor { ..anchor, step: anchor.step + 1 })
+    and not @anchors.has(anchor)
+    and not @anchors.has(Anchor { ..anchor, step: anchor.step - 1 })
+    and not @anchors.has(Anchor { ..anchor, step: anchor.step + 1 })
 }
 
 // Only the first crack may return to the wall that it left. A second one from rim to rim would
@@ -177,6 +176,6 @@ pub fn Crackle.add(edit self, start: Anchor, between: [Point], end: Anchor) {
   claim @cracks.last() == old @plan(start, between, end)
 
   @cracks.push(@plan(start, between, end) else panic("only a crack that fits is added"))
-  @junctions.add(start)
-  @junctions.add(end)
+  @anchors.add(start)
+  @anchors.add(end)
 }

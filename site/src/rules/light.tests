@@ -76,15 +76,15 @@ test "by eye, each arm of a real T is lit from the junction outward, whichever c
   for younger in 1..crackle.cracks.size by 60 {
     Crack { path, start, .. } = crackle.cracks[younger]
     :crack(older) = start.wall else continue
-    (wall, junction) = (crackle.cracks[older].path, path[0].place())
+    (wall, center) = (crackle.cracks[older].path, path[0].place())
     for held in [older, younger] {
       for arm in [path[1], wall[start.step - 1], wall[start.step + 1]] {
         for share in [0.1, 0.9] {
-          pointed = junction.mix(arm.place(), share)
+          pointed = center.mix(arm.place(), share)
           ring = spot_near(crackle, held, pointed, 1.6, :by_eye) else panic("no ring")
           line = Light.around(crackle, ring, pointed, :by_eye).line(crackle, 10.0)
-          outward = if line[0] == junction { line } else { line.reversed() }
-          expect outward[0] == junction and outward[1] == arm.place()
+          outward = if line[0] == center { line } else { line.reversed() }
+          expect outward[0] == center and outward[1] == arm.place()
         }
       }
     }

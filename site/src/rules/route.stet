@@ -1,6 +1,6 @@
 // The way back to the first crack, and where to start looking for it.
 import ./crackle { Crack, Crackle, Wall }
-import ./thread { Leg, Spot, Thread, ends_on, junction_of }
+import ./thread { Leg, Spot, Thread, ends_on, meeting_spot }
 
 // For each crack, the fewest junctions that lead from it to the first.
 pub fn junctions_to_first(crackle: Crackle) -> List<Int> {
@@ -58,8 +58,8 @@ pub fn way_back(crackle: Crackle, pick: Spot) -> List<Leg> {
     invariant flawless.legs.size - 1 + counts[flawless.pin.rank] == counts[pick.rank]
 
     crack = crackle.cracks[flawless.pin.rank]
-    junction = junction_of(crack, nearer_end(crack, counts)) else panic("it ends on that crack")
-    _ = flawless.follow(crackle, junction)
+    meeting = meeting_spot(crack, nearer_end(crack, counts)) else panic("it ends on that crack")
+    _ = flawless.follow(crackle, meeting)
   }
 
   flawless.legs

@@ -9,9 +9,9 @@ pub type Event =
   | dropped
   | went_along
   | reached_rim
-  | went_older(junction: Spot)
+  | went_older(meeting: Spot)
   | crossed
-  | chose_younger(spot: Spot, junction: Spot)
+  | chose_younger(spot: Spot, meeting: Spot)
   | chose_apart(spot: Spot)
   | leapt
   | took_hint
@@ -90,10 +90,10 @@ pub fn Search.choose(edit self, crackle: Crackle, spot: Spot) {
     :same if not @is_by_eye() and is_at_rim(crackle, spot) => :reached_rim
     :same => :went_along
     :older(_) | :younger(_) if @is_by_eye() => :crossed
-    :older(junction) => :went_older(junction)
-    :younger(junction) => {
+    :older(meeting) => :went_older(meeting)
+    :younger(meeting) => {
       @misread.add(spot.rank)
-      :chose_younger(spot, junction)
+      :chose_younger(spot, meeting)
     }
     :apart => :chose_apart(spot)
   }

@@ -1,8 +1,8 @@
 // What makes a junction a T and not a Y, so that the line that runs through it is plain to see.
 import ./point { Point }
 
-// A junction, and a point on each of its arms. The wall's are `back` and `ahead`.
-data Fork { junction: Point, back: Point, ahead: Point, stem: Point }
+// The center of a junction, and a point on each of its arms. The wall's are `back` and `ahead`.
+data Fork { center: Point, back: Point, ahead: Point, stem: Point }
 
 pub fn is_tee_at(wall: [Point], step: Int, reach: Int, stem: Point) -> Bool {
   claim if result { runs_through(wall, step, reach, stem) }
@@ -14,7 +14,7 @@ pub fn is_tee_at(wall: [Point], step: Int, reach: Int, stem: Point) -> Bool {
 fn Fork.on(wall: [Point], step: Int, reach: Int, stem: Point) -> Fork? {
   if not (0 < step < wall.size - 1 and 0 < reach) { return none }
   Fork {
-    junction: wall[step],
+    center: wall[step],
     back: wall[step - min(reach, step)],
     ahead: wall[step + min(reach, wall.size - 1 - step)],
     stem,
@@ -24,26 +24,26 @@ fn Fork.on(wall: [Point], step: Int, reach: Int, stem: Point) -> Fork? {
 fn Fork.is_tee(self) -> Bool {
   // The straightest two arms are the wall's, so she can't take the stem for the older crack.
   claim if result {
-    is_straighter(@junction, (@back, @ahead), (@stem, @back))
-      and is_straighter(@junction, (@back, @ahead), (@stem, @ahead))
+    is_straighter(@center, (@back, @ahead), (@stem, @back))
+      and is_straighter(@center, (@back, @ahead), (@stem, @ahead))
   }
 
   // The stem could make a line with either arm of the wall.
-  proof straight_beats_square(@junction, (@back, @ahead), (@stem, @back))
-  proof straight_beats_square(@junction, (@back, @ahead), (@stem, @ahead))
-  is_nearly_straight(@junction, @back, @ahead)
-    and is_nearly_square(@junction, @stem, @back)
-    and is_nearly_square(@junction, @stem, @ahead)
+  proof straight_beats_square(@center, (@back, @ahead), (@stem, @back))
+  proof straight_beats_square(@center, (@back, @ahead), (@stem, @ahead))
+  is_nearly_straight(@center, @back, @ahead)
+    and is_nearly_square(@center, @stem, @back)
+    and is_nearly_square(@center, @stem, @ahead)
 }
 
 // It bends by less than 1 in 2, which is 26.6 degrees.
-fn is_nearly_straight(junction: Point, a: Point, b: Point) -> Bool {
-  2 * junction.cross(a, b).abs() < -junction.dot(a, b)
+fn is_nearly_straight(center: Point, a: Point, b: Point) -> Bool {
+  2 * center.cross(a, b).abs() < -center.dot(a, b)
 }
 
 // It's less than 45 degrees from square.
-fn is_nearly_square(junction: Point, a: Point, b: Point) -> Bool {
-  junction.dot(a, b).abs() < junction.cross(a, b).abs()
+fn is_nearly_square(center: Point, a: Point, b: Point) -> Bool {
+  center.dot(a, b).abs() < center.cross(a, b).abs()
 }
 
 // Going by `reach` steps to each side, the wall is straighter than either line through the stem.
@@ -57,22 +57,21 @@ pub spec fn runs_through(wall: [Point], step: Int, reach: Int, stem: Point) -> B
 
 // One pair of arms makes a wider angle than the other, since the sine of the difference is
 // positive.
-spec fn is_straighter(junction: Point, one: (Point, Point), other: (Point, Point)) -> Bool {
-  junction.cross(one.0, one.1).abs() * junction.dot(other.0, other.1)
-    > junction.dot(one.0, one.1) * junction.cross(other.0, other.1).abs()
+spec fn is_straighter(center: Point, one: (Point, Point), other: (Point, Point)) -> Bool {
+  center.cross(one.0, one.1).abs() * center.dot(other.0, other.1)
+    > center.dot(one.0, one.1) * center.cross(other.0, other.1).abs()
 }
 
-proof fn straight_beats_square(junction: Point, one: (Point, Point), other: (Point, Point)) {
-  claim if is_nearly_straight(junction, one.0, one.1)
-      and is_nearly_square(junction, other.0, other.1) {
-    is_straighter(junction, one, other)
+proof fn straight_beats_square(center: Point, one: (Point, Point), other: (Point, Point)) {
+  claim if is_nearly_straight(center, one.0, one.1) and is_nearly_square(center, other.0, other.1) {
+    is_straighter(center, one, other)
   }
 
   compare_products(
-    junction.cross(one.0, one.1).abs(),
-    junction.dot(one.0, one.1),
-    junction.cross(other.0, other.1).abs(),
-    junction.dot(other.0, other.1),
+    center.cross(one.0, one.1).abs(),
+    center.dot(one.0, one.1),
+    center.cross(other.0, other.1).abs(),
+    center.dot(other.0, other.1),
   )
 }
 

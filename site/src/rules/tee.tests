@@ -4,7 +4,7 @@ import ./samples { at }
 // The arms point this many degrees from the wall's arm `back`, which is turned by `turn`.
 fn fork(ahead: F64, stem: F64, turn: F64) -> Fork {
   arms = [0.0, ahead, stem].map(degrees => Point.near(direction((turn + degrees).to_radians())))
-  Fork { junction: at(0, 0), back: arms[0], ahead: arms[1], stem: arms[2] }
+  Fork { center: at(0, 0), back: arms[0], ahead: arms[1], stem: arms[2] }
 }
 
 test "a wall may bend by 26 degrees at a T, and no more" {
@@ -29,5 +29,5 @@ test "an arm stops at its wall's tip" {
   wall = List.filled_by(7, x => at(x, 0))
   (step, back, ahead) = each((2, 0, 5), (4, 1, 6))
   expect Fork.on(wall, step, 3, at(9, 9))
-    == Fork { junction: at(step, 0), back: at(back, 0), ahead: at(ahead, 0), stem: at(9, 9) }
+    == Fork { center: at(step, 0), back: at(back, 0), ahead: at(ahead, 0), stem: at(9, 9) }
 }

@@ -32,7 +32,7 @@ pub fn Junction.younger(self) -> Int { max(@from, @to) }
 
 // Where it is on the older crack.
 pub fn Junction.spot(self, crackle: Crackle) -> Spot {
-  junction_of(crackle.cracks[@younger()], @older()) else panic("a thread's cracks meet")
+  meeting_spot(crackle.cracks[@younger()], @older()) else panic("a thread's cracks meet")
 }
 
 pub fn Junction.point(self, crackle: Crackle) -> Point { @spot(crackle).point(crackle) }
@@ -62,8 +62,9 @@ pub fn junctions_along(legs: [Leg]) -> List<Junction> {
   List.filled_by(legs.size - 1, i => Junction { from: legs[i].rank, to: legs[i + 1].rank })
 }
 
-// What a junction says about another crack, compared with the one that she's on.
-pub type Reading = same | older(junction: Spot) | younger(junction: Spot) | apart
+// What a junction says about another crack, compared with the one that she's on. `meeting` is the
+// spot of the older crack at which the younger one stops.
+pub type Reading = same | older(meeting: Spot) | younger(meeting: Spot) | apart
 
 // A guided search only lets her onto older cracks. By eye, she may go either way at a junction.
 pub type Kind = guided | by_eye
@@ -138,28 +139,28 @@ pub fn read_junction(crackle: Crackle, held: Int, spot: Spot) -> Reading {
   }
 
   // The junction that she's shown is the very point where the younger crack stops.
-  claim if result is :older(junction) {
-    junction.rank == spot.rank and stops_at(crackle, held, junction)
+  claim if result is :older(meeting) {
+    meeting.rank == spot.rank and stops_at(crackle, held, meeting)
   }
 
-  claim if result is :younger(junction) {
-    junction.rank == held and stops_at(crackle, spot.rank, junction)
+  claim if result is :younger(meeting) {
+    meeting.rank == held and stops_at(crackle, spot.rank, meeting)
   }
 
   if spot.rank == held { return :same }
-  if junction_of(crackle.cracks[held], spot.rank) is some(junction) { return :older(junction) }
-  if junction_of(crackle.cracks[spot.rank], held) is some(junction) { return :younger(junction) }
+  if meeting_spot(crackle.cracks[held], spot.rank) is some(meeting) { return :older(meeting) }
+  if meeting_spot(crackle.cracks[spot.rank], held) is some(meeting) { return :younger(meeting) }
   :apart
 }
 
-spec fn stops_at(crackle: Crackle, rank: Int, junction: Spot) -> Bool {
+spec fn stops_at(crackle: Crackle, rank: Int, meeting: Spot) -> Bool {
   crackle.cracks.get(rank) is some(stem)
-    and junction.is_on(crackle)
-    and stem.path.get(stem.tip_on(:crack(junction.rank))) == junction.point(crackle)
+    and meeting.is_on(crackle)
+    and stem.path.get(stem.tip_on(:crack(meeting.rank))) == meeting.point(crackle)
 }
 
-// Where a crack ends on the one of this rank, if it does.
-pub fn junction_of(stem: Crack, rank: Int) -> Spot? {
+// The spot of the crack of this rank at which `stem` stops, if it does.
+pub fn meeting_spot(stem: Crack, rank: Int) -> Spot? {
   if stem.start.wall == :crack(rank) { return Spot { rank, step: stem.start.step } }
   if stem.end.wall == :crack(rank) { return Spot { rank, step: stem.end.step } }
   none
@@ -215,5 +216,5 @@ fn Thread.cross(edit self, crackle: Crackle, spot: Spot) {
 
 // The step of one crack at which it meets another, whichever of the two stops there.
 fn step_where_met(crackle: Crackle, rank: Int, other: Int) -> Int {
-  junction_of(crackle.cracks[other], rank)?.step else crackle.cracks[rank].tip_on(:crack(other))
+  meeting_spot(crackle.cracks[other], rank)?.step else crackle.cracks[rank].tip_on(:crack(other))
 }
