@@ -34,7 +34,7 @@ view Page() {
     <div class="panel">
       match game.search {
         none => <Welcome/>
-        some(search) if replay.is_on => <Verdict search={search}/>
+        some(search) if diary.has_picked => <Verdict search={search}/>
         some(search) => <Guide search={search}/>
       }
       if replay.has_shown_first {
@@ -91,7 +91,7 @@ task withdraw_question {
 action ask_to_start_over() {
   skip if running
 
-  is_sure = replay.is_on
+  is_sure = diary.has_picked
     or await dialog.confirm(
       "Forget this search?",
       detail: "Your thread and score on this bowl will be lost. Other bowls keep theirs.",

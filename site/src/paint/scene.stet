@@ -25,11 +25,12 @@ pub data Scene {
   studied: Junction?,
   light: Light?,
   ripple: F64,
-  replay_seconds: F64?,
+  has_picked: Bool,
+  replay_seconds: F64,
 }
 
 pub fn Scene.paint(self, pen: Pen, bowl: Bowl, edit painted: Tiles) {
-  seconds = @replay_seconds else timeline.seconds_long
+  seconds = if @has_picked { @replay_seconds } else { timeline.seconds_long }
   shot = Shot {
     camera: @sight,
     frame: @frame,
@@ -58,8 +59,8 @@ pub fn Scene.paint(self, pen: Pen, bowl: Bowl, edit painted: Tiles) {
 
 fn Scene.paint_marks(self, pen: Pen, bowl: Bowl, shot: Shot) {
   search = @search else return
-  if @replay_seconds is some(seconds) {
-    cooling.paint(pen, bowl, search.thread, @way_back, @studied, seconds, shot)
+  if @has_picked {
+    cooling.paint(pen, bowl, search.thread, @way_back, @studied, @replay_seconds, shot)
     return
   }
 

@@ -22,6 +22,8 @@ live bowl_name = "{kiln.ware.name} {kiln.number}"
 
 // It's none until she takes the magnifier to the bowl that's on the table.
 pub live moves_made: List<Move>? = @by_bowl.value.get(@bowl_name)
+
+// Nothing else says whether she has picked, so the verdict can't be at odds with her search.
 pub live has_picked = @moves_made is some(made) and made.has(:pick)
 
 // The slot's own notice would lie over her pick's button on a phone.

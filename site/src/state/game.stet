@@ -23,6 +23,14 @@ pub live search: Search? = match (kiln.cooled, @start, diary.moves_made) {
   else => none
 }
 
+// Where her pin is on the bowl, in millimeters.
+pub live pin_place: Vector? = match (kiln.cooled, @search) {
+  (some(bowl), some(search)) => search.thread.pin.point(bowl.crackle).place()
+  else => none
+}
+
+live junction_count = @search?.junction_count() else 0
+
 // How far the ripple from her latest junction has spread, from 0 to 1.
 pub var ripple = 1.0
 
@@ -65,48 +73,39 @@ task take_up_search {
   run while @search is not none
   restart on diary.outside_changes
 
-  bowl = kiln.cooled else return
-  current = @search else return
   if diary.has_picked {
     replay.wind_to(timeline.seconds_long)
   } else {
+    place = @pin_place else return
     Window.focus("glass")
 
     // How close the lens drops depends on the canvas, which may have only just appeared.
     await until lens.is_measured
-    lens.drop_onto(current.thread.pin.point(bowl.crackle).place())
+    lens.drop_onto(place)
   }
 }
 
 pub fn begin(kind: Kind) { diary.begin(kind) }
 
-// The spot that a tap on this pixel would choose. There's none outside the lens, or after her pick.
-pub fn spot_at(pixel: Vector, reach_in_pixels: F64) -> Spot? {
-  bowl = try kiln.cooled
-  current = try @search
-  if replay.is_on or not lens.covers(pixel) { return none }
-  reach = reach_in_pixels / lens.sight.pixels_per_millimeter(lens.frame)
-  place = lens.sight.to_bowl(lens.frame, pixel)
-  aim.spot_near(bowl.crackle, current.thread.pin.rank, place, reach, current.thread.kind)
-}
-
-// The light on the spot that a tap on this pixel would choose.
+// Its ring is the spot that a tap on this pixel would choose. There's none outside the lens, or
+// after her pick.
 pub fn light_at(pixel: Vector, reach_in_pixels: F64) -> Light? {
-  ring = try spot_at(pixel, reach_in_pixels)
+  if diary.has_picked or not lens.covers(pixel) { return none }
   bowl = try kiln.cooled
-  current = try @search
-  Light.around(bowl.crackle, ring, lens.sight.to_bowl(lens.frame, pixel), current.thread.kind)
+  thread = try @search?.thread
+  place = lens.sight.to_bowl(lens.frame, pixel)
+  reach = reach_in_pixels / lens.sight.pixels_per_millimeter(lens.frame)
+  ring = try aim.spot_near(bowl.crackle, thread.pin.rank, place, reach, thread.kind)
+  Light.around(bowl.crackle, ring, place, thread.kind)
 }
 
 pub fn choose(spot: Spot) {
-  bowl = kiln.cooled else return
-  junctions_before = (@search else return).junction_count()
+  junctions_before = @junction_count
   diary.record(:choose(spot.rank, spot.step))
-  current = @search else return
-  if current.thread.pin == spot { lens.keep_in_view(spot.point(bowl.crackle).place()) }
-  if current.junction_count() > junctions_before {
+  if @search?.thread.pin == spot and @pin_place is some(place) { lens.keep_in_view(place) }
+  if @junction_count > junctions_before {
     spread_ripple()
-    pings.junction(current.junction_count())
+    pings.junction(@junction_count)
   }
 }
 
@@ -120,23 +119,19 @@ action spread_ripple() {
 pub fn leap() { diary.record(:leap) }
 
 pub fn step_back() {
-  bowl = kiln.cooled else return
   diary.record(:step_back)
-  current = @search else return
-  lens.center_on(current.thread.pin.point(bowl.crackle).place())
+  if @pin_place is some(place) { lens.center_on(place) }
 }
 
 pub fn take_hint() {
-  bowl = kiln.cooled else return
-  current = @search else return
   diary.record(:take_hint)
-  lens.take_in(bowl.crackle.cracks[current.thread.pin.rank].path.map(point => point.place()))
+  if (kiln.cooled, @search) is (some(bowl), some(search)) {
+    lens.take_in(bowl.crackle.cracks[search.thread.pin.rank].path.map(point => point.place()))
+  }
 }
 
 pub fn return_to_pin() {
-  bowl = kiln.cooled else return
-  current = @search else return
-  lens.take_in([current.thread.pin.point(bowl.crackle).place()])
+  if @pin_place is some(place) { lens.take_in([place]) }
 }
 
 // Her pick is the crack that her pin is on.

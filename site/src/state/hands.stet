@@ -76,7 +76,7 @@ pub fn lift(event: PointerEvent) {
   note_tap(event)
   if @is_second_press { return }
   reach = if event.touch { finger_reach } else { mouse_reach }
-  if game.spot_at(vec2(event.x, event.y), reach) is some(spot) { game.choose(spot) }
+  if game.light_at(vec2(event.x, event.y), reach) is some(light) { game.choose(light.ring) }
 }
 
 // A tap anywhere on the page may be the first of a pair.

@@ -5,8 +5,8 @@ import ./diary
 import ./kiln
 import ./pings
 
-// How many seconds in the replay has got.
-var position = 0.0
+// How far in the replay has got.
+pub var seconds = 0.0
 pub var is_playing = false
 
 // It stays true if she winds back, since she can't unsee the first crack.
@@ -15,16 +15,13 @@ pub var has_shown_first = false
 // The junction that she has chosen from a list, until the replay moves again.
 pub var studied: Junction? = none
 
-// Only the diary says whether she has picked, so the verdict can't be at odds with her search.
-pub live is_on = kiln.cooled is not none and diary.has_picked
-pub live seconds: F64? = if @is_on { @position } else { none }
 pub live crack_count = Size(kiln.ware.cell_count - 1)
-pub live opened = timeline.progress_at(@position, @crack_count).opened
-pub live temperature = timeline.temperature_at(@position)
-pub live is_over = @position == seconds_long
+pub live opened = timeline.progress_at(@seconds, @crack_count).opened
+pub live temperature = timeline.temperature_at(@seconds)
+pub live is_over = @seconds == seconds_long
 
 pub fn play() {
-  if @is_over { @position = 0.0 }
+  if @is_over { @seconds = 0.0 }
   @is_playing = true
   @studied = none
 }
@@ -45,13 +42,13 @@ pub fn study(junction: Junction) {
 
 pub fn clear() {
   pause()
-  @position = 0.0
+  @seconds = 0.0
   @has_shown_first = false
   @studied = none
 }
 
 fn move_to(time: F64) {
-  @position = time.clamp(0.0, seconds_long)
+  @seconds = time.clamp(0.0, seconds_long)
   if @opened > 0 { @has_shown_first = true }
   if @is_over { pause() }
 }
@@ -60,7 +57,7 @@ fn move_to(time: F64) {
 task finish_on_return {
   loop {
     await Window.wait_for(["pageshow"])
-    if @is_on and not @is_over { wind_to(seconds_long) }
+    if kiln.cooled is not none and diary.has_picked and not @is_over { wind_to(seconds_long) }
   }
 }
 
@@ -73,7 +70,7 @@ task advance {
     running = @opened
 
     // A hidden tab gets no frames, and the replay should wait for her.
-    move_to(@position + min(now - last_frame, 250.0) / 1000.0)
+    move_to(@seconds + min(now - last_frame, 250.0) / 1000.0)
     last_frame = now
 
     // In the rush, a ping for every frame would be a buzz.

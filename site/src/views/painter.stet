@@ -2,6 +2,7 @@
 import browser
 import ../paint/scene { Scene }
 import ../paint/tiles { Tiles }
+import ../state/diary
 import ../state/game
 import ../state/hands
 import ../state/kiln
@@ -48,6 +49,7 @@ fn current_scene() -> Scene {
     studied: replay.studied,
     light: hands.light,
     ripple: game.ripple,
+    has_picked: diary.has_picked,
     replay_seconds: replay.seconds,
   }
 }

@@ -1,11 +1,11 @@
 // The canvas, and the controls that lie over it.
 import browser
 import extra/zoomable/buttons
+import ../state/diary
 import ../state/game
 import ../state/hands
 import ../state/kiln
 import ../state/lens
-import ../state/replay
 import ./labels { Labels }
 import ./painter
 import ./plan { Plan }
@@ -21,7 +21,7 @@ pub view Stage() {
       <output class="magnification" aria-label="Magnification" aria-live="off">
         "×{lens.magnification.to_fixed(1)}"
       </output>
-      if replay.is_on { <Labels/> } else { <Plan/> }
+      if diary.has_picked { <Labels/> } else { <Plan/> }
       <buttons.Buttons
         can_zoom_in={lens.can_zoom_in}
         can_zoom_out={lens.can_zoom_out}

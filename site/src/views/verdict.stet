@@ -85,7 +85,7 @@ view Controls() {
       min="0"
       max={timeline.seconds_long}
       step="0.05"
-      value={replay.seconds else 0.0}
+      value={replay.seconds}
       on.input={replay.wind_to(value)}
     />
   </div>
