@@ -4,8 +4,8 @@ import vectors { vec2 }
 import ../rules/bowl { Bowl }
 import ../rules/crackle { Crackle }
 import ../rules/point { Vector }
-import ../rules/timeline { Progress }
 import ../rules/thread { Junction, Leg, Thread }
+import ../rules/timeline { Progress }
 import ./drawing { Pen, fill_glow, stroke, trace_line }
 import ./marks { cobalt, gold, vermilion }
 import ./shots { Shot }

@@ -2,8 +2,8 @@
 // replay borrows some of them. The pen measures in CSS pixels, so they keep their size at any zoom.
 import browser
 import ../rules/crackle { Crackle }
-import ../rules/search { Search }
 import ../rules/point { Vector }
+import ../rules/search { Search }
 import ../rules/thread { Leg, Spot }
 import ./drawing { Pen, stroke, trace_circle, trace_line }
 import ./shots { Shot }

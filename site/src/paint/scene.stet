@@ -2,10 +2,10 @@
 import browser
 import ../rules/bowl { Bowl }
 import ../rules/camera { Camera, Frame }
-import ../rules/search { Search }
 import ../rules/light { Light }
-import ../rules/timeline
+import ../rules/search { Search }
 import ../rules/thread { Junction, Leg }
+import ../rules/timeline
 import ./cooling
 import ./drawing { Pen, trace_circle }
 import ./lighting

@@ -1,13 +1,13 @@
 // The viewer's search of the bowl that's on the table.
 import ../rules/aim
 import ../rules/bowl { Ware }
-import ../rules/search { Search }
 import ../rules/light { Light }
 import ../rules/moves { search_after }
 import ../rules/point { Vector }
 import ../rules/route
-import ../rules/timeline
+import ../rules/search { Search }
 import ../rules/thread { Junction, Kind, Leg, Spot }
+import ../rules/timeline
 import ./diary
 import ./easing { ease }
 import ./kiln

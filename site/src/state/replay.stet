@@ -1,6 +1,6 @@
 // The replay of the cooling, which tests the viewer's pick.
-import ../rules/timeline { seconds_long }
 import ../rules/thread { Junction }
+import ../rules/timeline { seconds_long }
 import ./diary
 import ./kiln
 import ./pings

@@ -1,8 +1,8 @@
 // What the viewer reads while the replay tests her pick.
 import icons { Icon }
 import ../rules/search { Search }
-import ../rules/timeline
 import ../rules/thread { Junction, Leg, junctions_along }
+import ../rules/timeline
 import ../state/game
 import ../state/replay
 import ./guide { Score }
