@@ -11,6 +11,7 @@ import ./state/hands
 import ./state/kiln
 import ./state/pings
 import ./state/replay
+import ./state/returns  // It has only tasks, which start with the page.
 import ./views/guide { Guide }
 import ./views/shelf { Shelf }
 import ./views/stage { Stage }
@@ -59,7 +60,9 @@ view Masthead() {
     </hgroup>
     // It's well away from her pick's button, so that a double tap there can't lose the verdict.
     if game.search is not none {
-      <button class="ghost small start-over" on.click={ask_to_start_over()}>"Start over"</button>
+      <button class="ghost small start-over" on.click={game.ask_to_start_over()}>
+        "Start over"
+      </button>
     }
     <button
       class="ghost icon"
@@ -79,28 +82,4 @@ view Masthead() {
       <Icon name={icons.shuffle}/>
     </button>
   </header>
-}
-
-// The search that she was asked about may have gone.
-task withdraw_question {
-  restart on diary.outside_changes
-
-  ask_to_start_over.stop()
-}
-
-action ask_to_start_over() {
-  skip if running
-
-  is_sure = diary.has_picked
-    or await dialog.confirm(
-      "Forget this search?",
-      detail: "Your thread and score on this bowl will be lost. Other bowls keep theirs.",
-      accept: "Forget it",
-      decline: "Keep searching",
-      is_destructive: true,
-    )
-
-  if not is_sure { return }
-  game.start_over()
-  Window.focus("welcome")
 }

@@ -1,4 +1,5 @@
 // The viewer's search of the bowl that's on the table.
+import widgets/dialog
 import ../rules/aim
 import ../rules/bowl { Ware }
 import ../rules/light { Light }
@@ -7,7 +8,6 @@ import ../rules/point { Vector }
 import ../rules/route
 import ../rules/search { Search }
 import ../rules/thread { Junction, Kind, Leg, Spot }
-import ../rules/timeline
 import ./diary
 import ./easing { ease }
 import ./kiln
@@ -58,31 +58,6 @@ pub live way_back: List<Leg>? = match (kiln.cooled, @search) {
 pub fn set_table(ware: Ware, number: Int) {
   replay.clear()
   kiln.fire(ware, number)
-}
-
-// What was shown of one search mustn't linger over another.
-task clear_table {
-  restart on diary.outside_changes
-
-  replay.clear()
-  lens.reset(kiln.ware.radius)
-}
-
-// A search is taken up when she begins it, and again whenever she comes back to its bowl.
-task take_up_search {
-  run while @search is not none
-  restart on diary.outside_changes
-
-  if diary.has_picked {
-    replay.wind_to(timeline.seconds_long)
-  } else {
-    place = @pin_place else return
-    Window.focus("glass")
-
-    // How close the lens drops depends on the canvas, which may have only just appeared.
-    await until lens.is_measured
-    lens.drop_onto(place)
-  }
 }
 
 pub fn begin(kind: Kind) { diary.begin(kind) }
@@ -147,8 +122,21 @@ pub fn study(junction: Junction) {
   lens.close_in_on(junction.point(bowl.crackle).place())
 }
 
-pub fn start_over() {
+pub action ask_to_start_over() {
+  skip if running
+
+  is_sure = diary.has_picked
+    or await dialog.confirm(
+      "Forget this search?",
+      detail: "Your thread and score on this bowl will be lost. Other bowls keep theirs.",
+      accept: "Forget it",
+      decline: "Keep searching",
+      is_destructive: true,
+    )
+
+  if not is_sure { return }
   diary.forget()
   replay.clear()
   lens.put_away()
+  Window.focus("welcome")
 }

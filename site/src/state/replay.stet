@@ -1,7 +1,6 @@
 // The replay of the cooling, which tests the viewer's pick.
 import ../rules/thread { Junction }
 import ../rules/timeline { seconds_long }
-import ./diary
 import ./kiln
 import ./pings
 
@@ -34,6 +33,11 @@ pub fn wind_to(time: F64) {
   @studied = none
 }
 
+// A replay that's already over keeps the junction that she's studying.
+pub fn finish() {
+  if not @is_over { wind_to(seconds_long) }
+}
+
 // Both of its cracks have opened by the end.
 pub fn study(junction: Junction) {
   wind_to(seconds_long)
@@ -51,14 +55,6 @@ fn move_to(time: F64) {
   @seconds = time.clamp(0.0, seconds_long)
   if @opened > 0 { @has_shown_first = true }
   if @is_over { pause() }
-}
-
-// Back and Forward give her the whole verdict, as a reload does, even if she left before its end.
-task finish_on_return {
-  loop {
-    await Window.wait_for(["pageshow"])
-    if kiln.cooled is not none and diary.has_picked and not @is_over { wind_to(seconds_long) }
-  }
 }
 
 task advance {
