@@ -143,7 +143,7 @@ h2 { font: 1.4rem / 1.25 var(--font-heading); }
   animation: cool 1.6s ease-out;
 }
 
-#glass.aiming { cursor: pointer; }
+#glass.lit { cursor: pointer; }
 
 .plan { position: absolute; top: 0.75rem; right: 0.75rem; width: 15cqmin; overflow: visible; pointer-events: none; }
 .plan * { fill: none; stroke-width: 1.5; vector-effect: non-scaling-stroke; }

@@ -8,10 +8,12 @@ import ./rules/glaze { Glaze }
 import ./state/diary
 import ./state/game
 import ./state/hands
+import ./state/keys
 import ./state/kiln
 import ./state/pings
 import ./state/replay
 import ./state/returns  // It has only tasks, which start with the page.
+import ./state/ring
 import ./views/guide { Guide }
 import ./views/shelf { Shelf }
 import ./views/stage { Stage }
@@ -26,9 +28,9 @@ var is_choosing = false
 view Page() {
   <main
     class="dark"
-    on.keydown={hands.pass_on_key_if_lit(event)}
-    on.focusin={hands.stop_aiming()}
-    on.pointerup={hands.note_tap(event)}
+    on.keydown={keys.press(event)}
+    on.focusin={ring.follow_focus(event)}
+    on.pointerup={hands.lift_anywhere(event)}
   >
     <Masthead/>
     <Stage/>

@@ -12,6 +12,7 @@ import ./diary
 import ./easing { ease }
 import ./kiln
 import ./lens
+import ./parts { Part }
 import ./pings
 import ./replay
 
@@ -138,5 +139,5 @@ pub action ask_to_start_over() {
   diary.forget()
   replay.clear()
   lens.put_away()
-  Window.focus("welcome")
+  Part.welcome.focus()
 }

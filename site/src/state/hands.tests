@@ -6,7 +6,7 @@ import ../playing {
   pin_number, pixel_of, point_at, press_at, progress, release, start_search, tap_at, tap_spot,
   text_of, wide,
 }
-import ../rules/point { direction }
+import ../rules/point { Vector, direction }
 import ../rules/route { starting_spot }
 import ../rules/thread { Spot }
 import ../sight { Sight, glass, lens_center }
@@ -142,7 +142,7 @@ test "a double tap that closes the shelf doesn't choose the crack behind it" {
   expect text_of(tab, ".note h2") == "Older!"
 }
 
-fn is_any_lit(tab: BrowserTab) -> Bool { tab.count(css("#glass.aiming")) == 1 }
+fn is_any_lit(tab: BrowserTab) -> Bool { tab.count(css("#glass.lit")) == 1 }
 
 const along_76 = Spot { rank: 75, step: 26 }
 

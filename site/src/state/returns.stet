@@ -4,6 +4,7 @@ import ./diary
 import ./game
 import ./kiln
 import ./lens
+import ./parts { Part }
 import ./replay
 
 // Another page of the tab may have changed her search while this one was cached. Nothing that was
@@ -32,7 +33,7 @@ task take_up_search {
 
 fn drop_lens_on_pin() {
   place = game.pin_place else return
-  Window.focus("glass")
+  Part.bowl.focus()
 
   // How close the lens drops depends on the canvas, which may have only just appeared.
   await until lens.is_measured

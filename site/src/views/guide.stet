@@ -2,7 +2,7 @@
 import icons { Icon }
 import ../rules/search { Event, Search }
 import ../state/game
-import ../state/hands
+import ../state/parts { Part }
 import ../state/replay
 import ./welcome { Lesson, Tee }
 
@@ -56,12 +56,12 @@ pub view Guide(search: Search) {
     <div class="pair">
       // It keeps the focus while it can, so that Enter repeats it.
       <button
+        id={Part.step_back.id}
         disabled={not search.can_step_back()}
         on.click={
           game.step_back()
           if game.search?.can_step_back() != true { return_keys() }
         }
-        on.keydown={hands.pass_on_key(event)}
       >
         <Icon name={icons.undo_2}/>"Step back"
       </button>
@@ -103,7 +103,7 @@ pub view Guide(search: Search) {
 }
 
 // The arrow keys should go on panning after she has pressed a button.
-fn return_keys() { Window.focus("glass") }
+fn return_keys() { Part.bowl.focus() }
 
 pub view Score(search: Search) {
   <dl class="score">

@@ -4,10 +4,10 @@ import ../paint/scene { Scene }
 import ../paint/tiles { Tiles }
 import ../state/diary
 import ../state/game
-import ../state/hands
 import ../state/kiln
 import ../state/lens
 import ../state/replay
+import ../state/ring
 
 // More pixels than this would cost many more tiles, for no gain that can be seen.
 const most_density = 2.0
@@ -47,7 +47,7 @@ fn current_scene() -> Scene {
     search: game.search,
     way_back: game.way_back,
     studied: replay.studied,
-    light: hands.light,
+    light: ring.light,
     ripple: game.ripple,
     has_picked: diary.has_picked,
     replay_seconds: replay.seconds,

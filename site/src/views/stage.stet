@@ -6,6 +6,8 @@ import ../state/game
 import ../state/hands
 import ../state/kiln
 import ../state/lens
+import ../state/parts { Part }
+import ../state/ring
 import ./labels { Labels }
 import ./painter
 import ./plan { Plan }
@@ -31,10 +33,11 @@ pub view Stage() {
   </div>
 }
 
+// Its keys are heard by the page, which may also give it those pressed elsewhere.
 view Glass() {
   <canvas
-    id="glass"
-    class.aiming={hands.light is not none}
+    id={Part.bowl.id}
+    class.lit={ring.light is not none}
     tabindex="0"
     role="application"
     aria-label="The bowl. The arrow keys pan, plus and minus zoom, and Enter chooses a crack."
@@ -46,11 +49,8 @@ view Glass() {
     on.pointermove={hands.move(event)}
     on.pointerup={hands.lift(event)}
     on.pointercancel={hands.cancel(event)}
-    on.pointerleave={hands.stop_aiming()}
-    on.blur={hands.stop_aiming()}
-    // The page puts the light out when anything else takes the focus.
-    on.focusin={event.stop_propagation()}
+    on.pointerleave={ring.put_away()}
+    on.blur={ring.put_away()}
     on.wheel.prevent={hands.turn_wheel(event)}
-    on.keydown={hands.press_key(event)}
   ></canvas>
 }

@@ -2,9 +2,10 @@
 import icons { Icon }
 import ../state/game
 import ../state/kiln
+import ../state/parts { Part }
 
 pub view Welcome() {
-  <section class="welcome" id="welcome" tabindex="-1">
+  <section class="welcome" id={Part.welcome.id} tabindex="-1">
     <p class="lede">
       "As this bowl cooled, its glaze broke into "
       <strong>"{kiln.ware.cell_count.with_commas()} cells"</strong>
