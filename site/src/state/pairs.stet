@@ -18,13 +18,13 @@ pub var is_second_press = false
 pub fn note_press(event: PointerEvent) {
   @is_second_press = @last_tap is some(tap)
     and event.time_stamp - tap.time <= pair_milliseconds
-    and (pixel_of(event) - tap.pixel).length() < pair_pixels
+    and (in_window(event) - tap.pixel).length() < pair_pixels
 }
 
 pub fn note_tap(event: PointerEvent) {
-  @last_tap = Tap { pixel: pixel_of(event), time: event.time_stamp }
+  @last_tap = Tap { pixel: in_window(event), time: event.time_stamp }
 }
 
 pub fn forget_tap() { @last_tap = none }
 
-fn pixel_of(event: PointerEvent) -> Vector { vec2(event.client_x, event.client_y) }
+fn in_window(event: PointerEvent) -> Vector { vec2(event.client_x, event.client_y) }
