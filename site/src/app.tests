@@ -1,8 +1,8 @@
 import test_tabs { css, wait }
 import vectors { vec2 }
 import ./playing {
-  blue, color_of, drag, first_bowl, gold, next_older, open_bowl, pixel_of, press_at, red,
-  start_search, tap_at, tap_spot, text_of,
+  blue, color_of, drag, first_bowl, gold, next_older, on_1494, open_bowl, pixel_of, press_at, red,
+  start_search, tap_at, tap_spot, text_of, wide,
 }
 import ./rules/route { starting_spot }
 import ./rules/thread { Spot }
@@ -17,6 +17,18 @@ test "the page opens on a round, green bowl" {
   middle = color_at(tab, Sight.of_whole_bowl(tab).middle())
   expect middle.g > middle.r and middle.a == 255
   expect tab.color_at(glass(), 40.0, 40.0).a == 0
+}
+
+test "the example in README.md runs as it's shown" {
+  set_time_limit(120s)
+  tab = start_search(:guided, number: 4242, window: wide)
+  expect text_of(tab, "hgroup p") == "Celadon bowl no. 4242"
+  tap_at(tab, on_1494)
+  expect text_of(tab, ".note h2, .score dd") == "Older!|1|0|0"
+  tab.click("My pin is on the first crack")
+  wait(6s)
+  expect text_of(tab, ".note h2") == "Yours was crack no. 1,494"
+  expect text_of(tab, ".way-back .crack") == "1,494|76|18|3|2|1"
 }
 
 test "the magnifier drops in close, and zooms by its buttons, the wheel and keys" {
